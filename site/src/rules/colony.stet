@@ -1,0 +1,128 @@
+// One colony at one moment: its workers, its stores, and what they make of the day.
+import ./jobs { Job, Need, Worker }
+import ./weather { Weather }
+
+pub const lifespan = 20
+pub const max_boxes = 4
+pub const ideal_temperature = 35
+
+// With this many workers idle, a colony is crowded and starts to think of swarming.
+pub const crowd = 24
+
+// Queen cells are this many days old when the first queen pipes, and when the swarm leaves.
+pub const piping_age = 3
+pub const swarming_age = 4
+
+const places_per_box = 100
+const meals_per_place = 30
+const days_of_syrup = 5
+const opening_chill = 6
+
+pub type Boxes = Int where 1 <= it <= max_boxes
+pub type CellAge = Int where 0 <= it <= swarming_age
+
+pub data Colony {
+  // The youngest come first.
+  workers: List<Worker>,
+  // Food is counted in meals, and a worker eats one a day.
+  stores: Int,
+  eggs_per_day: Int,
+  // How many degrees the sun adds where this hive stands.
+  sun_trap: Int,
+  weather: Weather,
+  boxes: Boxes = 2,
+  // This is 0 while there are no queen cells.
+  cell_age: CellAge = 0,
+  is_shaded: Bool = false,
+  was_opened: Bool = false,
+}
+
+// Workers whose ages are spread evenly over a lifetime.
+pub fn mixed_workers(size: Size) -> List<Worker> {
+  List.filled_by(size, rank => Worker { age: rank * lifespan / size })
+}
+
+pub fn Colony.count(self, job: Job) -> Size { jobs.head_count(@workers, job) }
+
+pub fn Colony.is_alive(self) -> Bool { not @workers.is_empty() }
+pub fn Colony.is_crowded(self) -> Bool { @count(:idling) >= crowd }
+pub fn Colony.is_hungry(self) -> Bool { @stores < 2 * @workers.size }
+pub fn Colony.is_hot(self) -> Bool { @temperature() > ideal_temperature }
+
+pub fn Colony.piping_queens(self) -> Size { max(@cell_age - piping_age + 1, 0) }
+
+pub fn Colony.days_of_food(self) -> Int {
+  if @is_alive() { @stores / @workers.size } else { 0 }
+}
+
+// Bees and honey compete for the same comb. Past 100, it's overfull.
+pub fn Colony.percent_full(self) -> Int {
+  (@workers.size + @stores / meals_per_place) * 100 / (@boxes * places_per_box)
+}
+
+// The brood nest's temperature in °C. Fanning carries off the first few degrees of heat.
+pub fn Colony.temperature(self) -> Int {
+  if @was_opened { return ideal_temperature - opening_chill }
+  ideal_temperature + max(@heat() - 2, 0) / 2
+}
+
+// The degrees that the bees have to get rid of.
+fn Colony.heat(self) -> Int {
+  sun = if @weather.sky == :sun and not @is_shaded { @sun_trap } else { 0 }
+  if @was_opened { 0 } else { max(@weather.air + sun + @percent_full() / 25 - 32, 0) }
+}
+
+// The degrees that the bees have to make up. A half-empty hive is harder to keep warm.
+fn Colony.cold(self) -> Int { max(18 - @weather.air - @percent_full() / 20, 0) }
+
+fn Colony.share(self, percent: Int) -> Int { (@workers.size * percent).ceil_div(100) }
+
+// What has to be done, with the most urgent first.
+fn Colony.needs(self) -> List<Need> {
+  dancers = if @was_opened { 0 } else { @share(@weather.nectar() - 1) }
+  [
+    Need { job: :guarding, workers: @share(5) },
+    Need { job: :rearing, workers: if @cell_age > 0 { 10 + 2 * @cell_age } else { 0 } },
+    Need { job: :idling, workers: min((@percent_full() - 88) * 2, @share(25)) },
+    Need { job: :begging, workers: (2 * @workers.size - @stores).ceil_div(12) },
+    Need { job: :fanning, workers: @share(min(4 * @heat(), 40)) },
+    Need { job: :warming, workers: @share(3 * @cold()) },
+    // In the rain, most foragers stay in and help with the brood.
+    Need { job: :nursing, workers: @share(if @weather.sky == :rain { 60 } else { 35 }) },
+    Need { job: :dancing, workers: dancers },
+  ]
+}
+
+// Gives every worker the job that the colony now needs of her.
+pub fn Colony.set_to_work(edit self) {
+  claim identical(self, Colony { ..old self, workers: @workers })
+  claim @workers.size == old @workers.size
+  claim if @was_opened { @count(:foraging) == 0 and @count(:dancing) == 0 }
+
+  needs = @needs()
+  jobs.share_out(edit @workers, needs, if @was_opened { :warming } else { :foraging })
+}
+
+// What a keeper can do to a colony.
+pub type Care = feed | add_box | shade | unshade | open | cut_cells
+
+// The bees answer at once, so the keeper can hear whether it helped.
+pub fn Colony.receive(edit self, care: Care) {
+  claim @workers.size == old @workers.size
+  claim @cell_age == if care == :cut_cells { 0 } else { old @cell_age }
+  claim @was_opened == (care == :open or old @was_opened)
+  claim if @was_opened { @count(:foraging) == 0 and @count(:dancing) == 0 }
+  claim if care == :open and not old @was_opened { @temperature() <= old @temperature() - 6 }
+
+  match care {
+    // Bees take only the syrup that they need, so it's wasted on a well-fed colony.
+    :feed => @stores = max(@stores, days_of_syrup * @workers.size)
+    :add_box => @boxes = min(@boxes + 1, max_boxes)
+    :shade => @is_shaded = true
+    :unshade => @is_shaded = false
+    :open => @was_opened = true
+    :cut_cells => @cell_age = 0
+  }
+
+  @set_to_work()
+}

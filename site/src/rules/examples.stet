@@ -1,0 +1,27 @@
+// Colonies that each have one thing on their mind, for the field guide and for tests.
+import ./colony { Colony }
+import ./weather { Weather }
+
+pub type Example = content | hungry | hot | crowded | swarming | chilled
+
+pub fn Example.colony(self, size: Size = 120) -> Colony {
+  var bees = Colony {
+    workers: colony.mixed_workers(size),
+    stores: 6 * size,
+    eggs_per_day: 10,
+    sun_trap: 6,
+    weather: Weather { bloom: :apple, sky: :sun, air: 20 },
+  }
+
+  match self {
+    :content => {}
+    :hungry => bees.stores = size / 2
+    :hot => bees.weather.air = 31
+    :crowded => bees.boxes = 1
+    :swarming => (bees.boxes, bees.cell_age) = (1, colony.piping_age)
+    :chilled => bees.was_opened = true
+  }
+
+  bees.set_to_work()
+  bees
+}

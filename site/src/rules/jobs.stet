@@ -1,0 +1,53 @@
+// How a colony's workers share out the day's jobs.
+
+pub type Job =
+  | guarding
+  | rearing
+  | idling
+  | begging
+  | fanning
+  | warming
+  | nursing
+  | dancing
+  | foraging
+
+// A worker has one field for her job, so she can't have two jobs or none.
+pub data Worker { age: Int, job: Job = :nursing }
+
+// How many workers a job calls for.
+pub data Need { job: Job, workers: Int }
+
+// Meets the needs in order for as long as there are workers. Any who are left get the `spare` job.
+pub fn share_out(edit workers: List<Worker>, needs: [Need], spare: Job) {
+  claim workers.size == old workers.size
+  claim every worker in workers {
+    worker.job == spare or any need in needs { need.job == worker.job and need.workers > 0 }
+  }
+
+  for rank in 0..workers.size { workers[rank].job = job_at(rank, needs) else spare }
+}
+
+fn job_at(rank: Size, needs: [Need]) -> Job? {
+  claim if result is some(job) {
+    any need in needs { need.job == job and need.workers > 0 }
+  }
+
+  var ahead: Size = rank
+  for need in needs {
+    if ahead < need.workers { return need.job }
+    ahead -= max(need.workers, 0)
+  }
+
+  none
+}
+
+pub fn head_count(workers: [Worker], job: Job) -> Size {
+  workers.count(worker => worker.job == job)
+}
+
+// Counting job by job finds every worker exactly once.
+pub proof fn everyone_has_one_job(workers: [Worker]) {
+  claim Job.all.sum(job => head_count(workers, job)) == workers.size
+
+  if workers.size > 0 { everyone_has_one_job(workers[..workers.size - 1]) }
+}
