@@ -9,6 +9,9 @@ pub const ideal_temperature = 35
 // With this many workers idle, a colony is crowded and starts to think of swarming.
 pub const crowd = 24
 
+// Queen cells die unless this many workers tend them.
+pub const fewest_rearers = 10
+
 // Queen cells are this many days old when the first queen pipes, and when the swarm leaves.
 pub const piping_age = 3
 pub const swarming_age = 4
@@ -26,7 +29,7 @@ pub data Colony {
   workers: List<Worker>,
   // Food is counted in meals, and a worker eats one a day.
   stores: Int,
-  eggs_per_day: Int,
+  eggs_per_day: Size,
   // How many degrees the sun adds where this hive stands.
   sun_trap: Int,
   weather: Weather,
@@ -82,7 +85,7 @@ fn Colony.needs(self) -> List<Need> {
   dancers = if @was_opened { 0 } else { @share(@weather.nectar() - 1) }
   [
     Need { job: :guarding, workers: @share(5) },
-    Need { job: :rearing, workers: if @cell_age > 0 { 10 + 2 * @cell_age } else { 0 } },
+    Need { job: :rearing, workers: if @cell_age > 0 { fewest_rearers + 2 * @cell_age } else { 0 } },
     Need { job: :idling, workers: min((@percent_full() - 88) * 2, @share(25)) },
     Need { job: :begging, workers: (2 * @workers.size - @stores).ceil_div(12) },
     Need { job: :fanning, workers: @share(min(4 * @heat(), 40)) },

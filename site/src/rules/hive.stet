@@ -1,0 +1,75 @@
+// A colony, with a recording of each morning that it has lived through.
+import ./colony { Care, Colony }
+import ./night { Outcome }
+import ./sound { Sound }
+import ./weather { Weather }
+
+// The colony as the keeper found it that morning, and how its day ended.
+pub data Recording { morning: Colony, outcome: Outcome }
+
+pub type Hive {
+  pub readonly bees: Colony,
+  pub readonly this_morning: Colony,
+  pub readonly recordings: List<Recording>,
+}
+  // A colony swarms only after crowding and queen rearing have both been audible, on two mornings
+  // running, and with two more days in which to act.
+  claim every day, recording in @recordings {
+    if recording.outcome.has_swarmed {
+      warned_on(@recordings, day - 3) and warned_on(@recordings, day - 2)
+    }
+  }
+  // That holds because queen cells only grow past their first two days on such mornings.
+  claim if @bees.cell_age >= 2 {
+    warned_on(@recordings, @recordings.size - @bees.cell_age + 1)
+  }
+  claim if @bees.cell_age >= 3 {
+    warned_on(@recordings, @recordings.size - @bees.cell_age + 2)
+  }
+  claim if @bees.was_opened { @bees.count(:foraging) == 0 and @bees.count(:dancing) == 0 }
+
+spec fn warned_on(recordings: [Recording], day: Int) -> Bool {
+  0 <= day < recordings.size and is_warning(recordings[day].morning)
+}
+
+spec fn is_warning(bees: Colony) -> Bool {
+  Sound.of(bees).tells_of_crowding() and Sound.of(bees).tells_of_rearing()
+}
+
+// A hive starts closed, and with no queen cells.
+pub fn Hive.new(take bees: Colony) -> Hive {
+  bees.cell_age = 0
+  bees.was_opened = false
+  bees.set_to_work()
+  Hive { bees, this_morning: bees, recordings: [] }
+}
+
+pub fn Hive.receive(edit self, care: Care) {
+  claim identical(@recordings, old @recordings)
+
+  @bees.receive(care)
+}
+
+pub fn Hive.pass_night(edit self, tomorrow: Weather) {
+  // Today's recording is added, and no earlier one is touched.
+  claim @recordings.size == old @recordings.size + 1
+  claim identical(@recordings[..old @recordings.size], (old @recordings)[..])
+  claim identical(@recordings[old @recordings.size].morning, old @this_morning)
+
+  // Opening a hive costs the whole day's foraging.
+  claim if old @bees.was_opened { @recordings[old @recordings.size].outcome.gathered == 0 }
+
+  outcome = night.pass(edit @bees, @this_morning, tomorrow)
+  @recordings.push(Recording { morning: @this_morning, outcome })
+  @this_morning = @bees
+}
+
+// The colony on the morning of a day so far, counting from 0.
+pub fn Hive.morning_of(self, day: Size) -> Colony {
+  require day <= @recordings.size
+
+  if day == @recordings.size { @this_morning } else { @recordings[day].morning }
+}
+
+pub fn Hive.swarms(self) -> Size { @recordings.count(day => day.outcome.has_swarmed) }
+pub fn Hive.starved(self) -> Int { @recordings.sum(day => day.outcome.starved) }

@@ -1,0 +1,76 @@
+// What becomes of a colony between one morning and the next.
+import ./colony { CellAge, Colony }
+import ./jobs { Worker }
+import ./weather { Weather }
+
+// A starving colony that falls below this many workers can't carry on.
+const fewest_workers = 30
+
+pub data Outcome { gathered: Int, starved: Size, has_swarmed: Bool }
+
+pub fn pass(edit bees: Colony, morning: Colony, tomorrow: Weather) -> Outcome {
+  claim result.has_swarmed == (old bees.cell_age == colony.swarming_age)
+  claim bees.cell_age == next_cell_age(morning, old bees)
+  claim not bees.was_opened
+  claim if old bees.count(:foraging) == 0 and old bees.count(:dancing) == 0 { result.gathered == 0 }
+
+  gathered = gathering(bees)
+  has_swarmed = bees.cell_age == colony.swarming_age
+  eggs = eggs_hatched(bees)
+  bees.cell_age = next_cell_age(morning, bees)
+  bees.stores += gathered
+  starved = eat(edit bees)
+  if has_swarmed { swarm(edit bees) }
+  if bees.is_alive() { grow_older(edit bees.workers, eggs) }
+  bees.weather = tomorrow
+  bees.was_opened = false
+  bees.set_to_work()
+  Outcome { gathered, starved, has_swarmed }
+}
+
+// A dancer leads others to the best flowers, which is worth two foragers.
+fn gathering(bees: Colony) -> Int {
+  (bees.count(:foraging) + 2 * bees.count(:dancing)) * bees.weather.nectar()
+}
+
+// Hunger costs half the brood, and so does a nest that's too hot or too cold.
+fn eggs_hatched(bees: Colony) -> Size {
+  var eggs = bees.eggs_per_day
+  if bees.is_hungry() { eggs /= 2 }
+  if bees.temperature() != colony.ideal_temperature { eggs /= 2 }
+  eggs
+}
+
+// A whole day of crowding starts queen cells, and the bees tear them down if it eases. Once a queen
+// is piping, it's too late for that.
+pub fn next_cell_age(morning: Colony, evening: Colony) -> CellAge {
+  age = evening.cell_age
+  if age == colony.swarming_age { return 0 }
+  if age == colony.piping_age { return age + 1 }
+  is_tended = age == 0 or morning.count(:rearing) >= colony.fewest_rearers
+  if morning.is_crowded() and evening.is_crowded() and is_tended { age + 1 } else { 0 }
+}
+
+// Returns how many workers starve, which is half of those who go without.
+fn eat(edit bees: Colony) -> Size {
+  size = bees.workers.size
+  unfed = (size - bees.stores).clamp(0, size)
+  bees.stores = max(bees.stores - size, 0)
+  starved = if unfed > 0 and size - unfed / 2 < fewest_workers { size } else { unfed / 2 }
+  bees.workers.truncate(size - starved)
+  starved
+}
+
+// The older half of the workers leave, with half the stores inside them. The old queen goes too,
+// and her daughter lays less.
+fn swarm(edit bees: Colony) {
+  bees.workers.truncate(bees.workers.size / 2)
+  bees.stores /= 2
+  bees.eggs_per_day = bees.eggs_per_day * 2 / 3
+}
+
+fn grow_older(edit workers: List<Worker>, hatched: Size) {
+  for edit worker in workers { worker.age += 1 }
+  workers.retain(worker => worker.age < colony.lifespan)
+  workers = List.filled(hatched, Worker { age: 0 }) + workers
+}
