@@ -8,8 +8,8 @@ pub const season_days = 24
 pub table Bloom | label: Str      | air: Int | nectar: Int | rainy_days: Int | cloudy_days: Int {
   dandelion     | "Dandelions"    | 14       | 2           | 2               | 2
   apple         | "Apple blossom" | 20       | 5           | 1               | 2
-  gap           | "The June gap"  | 24       | 1           | 1               | 2
-  lime          | "Lime flowers"  | 26       | 8           | 0               | 2
+  gap           | "The June gap"  | 24       | 0           | 1               | 2
+  lime          | "Lime flowers"  | 26       | 7           | 0               | 2
 }
 
 pub table Sky | label: Str | warmth: Int {

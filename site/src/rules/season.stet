@@ -1,0 +1,142 @@
+// A whole game: three hives, the keeper's supplies, and the moves that the keeper can make.
+import json { Json }
+import random
+
+import ./colony { Colony }
+import ./hive { Hive }
+import ./sound { Roar }
+import ./weather { Weather, season_days }
+
+pub const jars_of_syrup = 3
+pub const spare_boxes = 4
+
+pub table Name | label: Str {
+  alder        | "Alder"
+  bramble      | "Bramble"
+  clover       | "Clover"
+}
+
+pub type Deed = listen | knock | feed | add_box | shade | open | cut_cells
+pub type Move = tend(name: Name, deed: Deed) | end_day
+pub Move is Json
+
+pub type Refusal =
+  | season_over
+  | done_today
+  | no_bees
+  | no_syrup
+  | no_boxes
+  | too_tall
+  | already_shaded
+  | not_open
+  | no_cells
+
+// What the keeper did at one hive on one day.
+pub data Visit { deeds: List<Deed> = [], roar: Roar? = none }
+
+pub type Day = Int where 0 <= it <= season_days
+
+pub type Season {
+  pub readonly day: Day = 0,
+  pub readonly syrup_left: Size = jars_of_syrup,
+  pub readonly boxes_left: Size = spare_boxes,
+  pub readonly forecast: List<Weather>,
+  hives: [Hive; 3],
+  // The keeper's notes are kept apart from the hives, which never see them.
+  visits: Map<(Int, Name), Visit> = Map(),
+}
+
+// Each season has one prolific queen, one light larder and one sun trap, and they may fall to any
+// of the hives.
+pub fn Season.new(seed: u32) -> Season {
+  var rng = random.new(seed)
+  forecast = weather.forecast(edit rng)
+  eggs = rng.sample<Size>([9, 11, 14], 3)
+  stores = rng.sample([150, 480, 800], 3)
+  sun_traps = rng.sample([2, 5, 9], 3)
+  hives = List.filled_by(3, i => Hive(Colony {
+    workers: colony.mixed_workers(100 + 3 * eggs[i]),
+    stores: stores[i],
+    eggs_per_day: eggs[i],
+    sun_trap: sun_traps[i],
+    weather: forecast[0],
+  }))
+
+  Season { forecast, hives: [hives[0], hives[1], hives[2]] }
+}
+
+pub fn Season.hive(self, name: Name) -> read Hive { @hives[Int(name)] }
+pub fn Season.is_over(self) -> Bool { @day == season_days }
+pub fn Season.weather(self) -> Weather { @forecast[min(@day, season_days - 1)] }
+pub fn Season.visit(self, day: Int, name: Name) -> Visit { @visits.get((day, name)) else Visit {} }
+
+// Why a deed can't be done now, or none if it can.
+pub fn Season.refusal(self, name: Name, deed: Deed) -> Refusal? {
+  bees = @hive(name).bees
+  if @is_over() { return :season_over }
+
+  // Only the parasol can go back and forth.
+  if deed != :shade and @visit(@day, name).deeds.has(deed) { return :done_today }
+  match deed {
+    :feed | :add_box if not bees.is_alive() => :no_bees
+    :feed if @syrup_left == 0 => :no_syrup
+    :add_box if @boxes_left == 0 => :no_boxes
+    :add_box if bees.boxes == colony.max_boxes => :too_tall
+    :shade if bees.is_shaded => :already_shaded
+    :cut_cells if not bees.was_opened => :not_open
+    :cut_cells if bees.cell_age == 0 => :no_cells
+    else => none
+  }
+}
+
+// A move that isn't allowed does nothing.
+pub fn Season.play(edit self, move: Move) {
+  // Listening never changes a hive, and nor does a knock. They only add to the keeper's notes.
+  claim if move is :tend(_, :listen | :knock) {
+    identical(self, Season { ..old self, visits: @visits })
+  }
+
+  match move {
+    :tend(name, deed) => if @refusal(name, deed) is none { @tend(name, deed) }
+    :end_day => if not @is_over() { @end_day() }
+  }
+}
+
+fn Season.tend(edit self, name: Name, deed: Deed) {
+  edit visit = @visits.get_or_insert((@day, name), Visit {})
+  if not visit.deeds.has(deed) { visit.deeds.push(deed) }
+  at = Int(name)
+  match deed {
+    :listen => {}
+    :knock => visit.roar = Roar.of(@hives[at].bees)
+    :feed => {
+      @syrup_left -= 1
+      @hives[at].receive(:feed)
+    }
+    :add_box => {
+      @boxes_left -= 1
+      @hives[at].receive(:add_box)
+    }
+    :shade => for i in 0..3 {
+      @hives[i].receive(if i == at { :shade } else { :unshade })
+    }
+    :open => @hives[at].receive(:open)
+    :cut_cells => @hives[at].receive(:cut_cells)
+  }
+}
+
+fn Season.end_day(edit self) {
+  @day += 1
+  tomorrow = @weather()
+  for edit kept in @hives { kept.pass_night(tomorrow) }
+}
+
+// All that has to be saved, since the same moves always lead to the same season.
+pub data Diary { seed: u32, moves: List<Move> = [] }
+pub Diary is Json
+
+pub fn Diary.replay(self) -> Season {
+  var season = Season(@seed)
+  for move in @moves { season.play(move) }
+  season
+}

@@ -1,0 +1,97 @@
+import ./sound { Layer, Sound }
+
+fn after(moves: [Move], seed: u32 = 5) -> Season { Diary { seed, moves }.replay() }
+
+fn is_only_listening(move: Move) -> Bool { move is :tend(_, :listen | :knock) }
+
+// Ends the day after each of these, and then plays out the season.
+fn spread_over_a_season(days: [List<Move>]) -> List<Move> {
+  days.flat_map(moves => moves + [Move.end_day]) + List.filled(season_days, Move.end_day)
+}
+
+test "a season turns out the same with every listen and knock left out" (
+  seed: u32,
+  days: List<List<Move>>,
+) {
+  moves = spread_over_a_season(days)
+  unheard = moves.filter(move => not is_only_listening(move))
+  expect after(moves, seed: seed).hives == after(unheard, seed: seed).hives
+}
+
+test "whatever the keeper does, the supplies add up and there's one parasol" (
+  seed: u32,
+  days: List<List<Move>>,
+) {
+  season = after(spread_over_a_season(days), seed: seed)
+  expect season.hives.sum(kept => kept.bees.boxes) + season.boxes_left == 3 * 2 + 4
+  expect season.hives.count(kept => kept.bees.is_shaded) <= 1
+  expect season.hives.all(kept => kept.recordings.size == 24 and kept.bees.stores >= 0)
+}
+
+test "a deed that's done twice in a day counts once" {
+  move = Move.tend(:alder, each(Deed.feed, Deed.add_box, Deed.knock, Deed.open))
+  expect after([move, move]) == after([move])
+}
+
+test "the syrup and the boxes run out" {
+  fed = after(Name.all.map(name => Move.tend(name, :feed)) + [Move.end_day])
+  expect fed.refusal(:alder, :feed) == :no_syrup
+  raised = after(
+    Name.all.map(name => Move.tend(name, :add_box)) + [Move.end_day, Move.tend(:alder, :add_box)]
+  )
+  expect raised.refusal(:clover, :add_box) == :no_boxes
+}
+
+test "a hive can't be stacked past four boxes" {
+  season = after([:tend(:alder, :add_box), :end_day, :tend(:alder, :add_box), :end_day])
+  expect season.refusal(:alder, :add_box) == :too_tall
+}
+
+test "queen cells can only be cut from an open hive that has some" {
+  expect after([]).refusal(:alder, :cut_cells) == :not_open
+  expect after([:tend(:alder, :open)]).refusal(:alder, :cut_cells) == :no_cells
+}
+
+test "the parasol can go back to where it was" {
+  season = after([:tend(:alder, :shade), :tend(:clover, :shade), :tend(:alder, :shade)])
+  expect season.hives.map(kept => kept.bees.is_shaded) == [true, false, false]
+}
+
+test "nothing can be done once the season is over" (move: Move) {
+  whole = spread_over_a_season([])
+  expect after(whole + [move]) == after(whole)
+}
+
+// What a keeper would do who knows nothing but the sound.
+fn deeds_by_ear(heard: Sound) -> List<Deed> {
+  rules: List<(Layer, Int, Deed)> = [
+    (:begging, 4, :feed),
+    (:rearing, 1, :add_box),
+    (:fanning, 8, :shade),
+    (:piping, 2, :open),
+    (:piping, 2, :cut_cells),
+  ]
+
+  rules.filter(((layer, voices, _)) => heard.voices(layer) >= voices).map(rule => rule.2)
+}
+
+fn kept_by_ear(seed: u32) -> Season {
+  var season = Season(seed)
+  while not season.is_over() {
+    for name in Name.all {
+      for deed in deeds_by_ear(Sound.of(season.hive(name).bees)) { season.play(:tend(name, deed)) }
+    }
+
+    season.play(:end_day)
+  }
+
+  season
+}
+
+test "the sound is enough to keep bees well, and they need keeping" {
+  seed = u32(each(0..30))
+  (kept, neglected) = (kept_by_ear(seed), after(spread_over_a_season([]), seed: seed))
+  expect kept.hives.all(one => one.swarms() == 0)
+  expect neglected.hives.any(one => one.swarms() > 0 or one.starved() > 0)
+  expect kept.hives.sum(one => one.bees.stores) > neglected.hives.sum(one => one.bees.stores)
+}
