@@ -1,0 +1,13 @@
+.page {
+  display: grid;
+  grid-template-columns: minmax(0, 1fr);
+  gap: 1rem;
+  max-width: 82rem;
+  margin: 0 auto;
+  padding: 0.9rem clamp(0.75rem, 2vw, 1.5rem) 1.25rem;
+  background: none;
+}
+
+header { display: flex; flex-wrap: wrap; align-items: center; gap: 0.5rem 2rem }
+h1 { display: flex; align-items: center; gap: 0.6rem; font-size: 1.6rem }
+h1 img { width: 2rem }

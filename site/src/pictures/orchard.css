@@ -1,0 +1,28 @@
+svg { display: block; width: 100% }
+
+.alder { --paint: #6fa3ad }
+.bramble { --paint: #cf7a62 }
+.clover { --paint: #ecc463 }
+
+.paint { fill: var(--paint) }
+.shadow { fill: #1d1a08; opacity: 0.2 }
+.timber { fill: #6b4c2f }
+.gable { fill: #f6edd6 }
+.roof { fill: none; stroke: #54433a; stroke-width: 8; stroke-linecap: round; stroke-linejoin: round }
+.doorway { fill: #2a1b0e }
+
+.forager { offset-path: path("M0 0C-30 -40 30 -90 -6 -190"); offset-rotate: auto 90deg; offset-distance: 45% }
+.wings { fill: #fff; opacity: 0.8 }
+.body { fill: #f0b21f; stroke: #33230f; stroke-width: 1.2 }
+
+.swarm path { fill: #3d2910 }
+.swarm circle { fill: #e5a92c }
+
+@media (prefers-reduced-motion: no-preference) {
+  .forager { animation: fly 3.4s ease-in infinite alternate }
+}
+@keyframes fly {
+  from { offset-distance: 0% }
+  80% { opacity: 1 }
+  to { offset-distance: 100%; opacity: 0 }
+}

@@ -1,0 +1,57 @@
+// The main screen: the orchard, the day and its news.
+import icons { Icon }
+
+import ../game
+import ../pictures/orchard { Orchard }
+import ../rules/weather { Bloom, Sky, days_per_bloom, season_days }
+import ./news
+
+pub view Apiary() {
+  <div class="apiary">
+    <div class="scene" class.dusk={game.end_day.running}>
+      <Orchard now={game.now}/>
+      <Today/>
+    </div>
+    <section class="panel almanac" aria-label="Almanac">
+      <Calendar/>
+      <div class="news" role="status">
+        for line in news.mishaps(game.now) { <p class="danger">{line}</p> }
+        <p>{news.almanac(game.now)}</p>
+      </div>
+      <button class="primary" on.click={game.end_day()}>
+        <Icon name={icons.moon}/>"End the day"
+      </button>
+    </section>
+  </div>
+}
+
+table sky_icon(sky: Sky) -> icons.Drawing {
+  :sun   => icons.sun
+  :cloud => icons.cloud
+  :rain  => icons.cloud_rain
+}
+
+view Today() {
+  live today = game.now.weather()
+
+  <div class="today">
+    <h2>"Day {game.now.day + 1} of {season_days}"</h2>
+    <p><Icon name={sky_icon(@today.sky)}/>"{@today.sky.label}, {@today.air}°C"</p>
+  </div>
+}
+
+view Calendar() {
+  <ol class="calendar">
+    for bloom in Bloom.all {
+      first = Int(bloom) * days_per_bloom
+      <li aria-current={bloom == game.now.weather().bloom}>
+        <span class="days">
+          for day in first..first + days_per_bloom {
+            <i class.past={day < game.now.day} class.present={day == game.now.day}></i>
+          }
+        </span>
+        {bloom.label}
+      </li>
+    }
+  </ol>
+}
