@@ -4,6 +4,7 @@
 
 :root {
   --font-heading: "Iowan Old Style", "Palatino Linotype", Palatino, Georgia, "Liberation Serif", serif;
+  --font-size: 15px;
   --radius: 10px;
   --honey: #f2b544;
   --wax: #f7e7c3;
@@ -11,9 +12,9 @@
   --hollow: #120d08;
 }
 
-body { background: #18120c }
+html, body { background: #18120c }
 
-h1, h2, h3 { margin: 0; color: var(--wax); font-weight: 600; letter-spacing: 0 }
+h1, h2, h3 { margin: 0; color: var(--wax); font-family: var(--font-heading); font-weight: 600; letter-spacing: 0 }
 h2 { font-size: 1.6rem }
 h3 { font-size: 1.2rem }
 p { margin: 0 }
@@ -27,3 +28,19 @@ p { margin: 0 }
   border-radius: 16px;
   background: var(--panel);
 }
+
+/* Each hive has its paint, and each job its tint, wherever they appear. */
+.alder { --paint: #6fa3ad }
+.bramble { --paint: #cf7a62 }
+.clover { --paint: #ecc463 }
+
+.idling { --tint: #b296f5 }
+.warming { --tint: #6f9df7 }
+.nursing { --tint: #e9dcc0 }
+.foraging { --tint: #96c96b }
+.dancing { --tint: #ffe04f }
+.piping { --tint: #ff9d42 }
+.begging { --tint: #ff6b5e }
+.fanning { --tint: #63dbe0 }
+.rearing { --tint: #ff8fd0 }
+.guarding { --tint: #9c9488 }

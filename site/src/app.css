@@ -11,3 +11,6 @@
 header { display: flex; flex-wrap: wrap; align-items: center; gap: 0.5rem 2rem }
 h1 { display: flex; align-items: center; gap: 0.6rem; font-size: 1.6rem }
 h1 img { width: 2rem }
+
+.volume { display: flex; align-items: center; gap: 0.5rem; margin-inline-start: auto; color: var(--muted-foreground) }
+.volume input { width: 6rem }

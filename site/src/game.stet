@@ -1,16 +1,33 @@
 // The season that's being played. Only its diary is kept, and the rest is worked out from that.
 import storage
 
-import ./rules/season { Diary, Move }
+import ./rules/season { Deed, Diary, Move, Name }
 
 var first_seed = random_seed()
 
 live diary = storage.slot("diary", Diary { seed: @first_seed })
 pub live now = @diary.value.replay()
 
+// The hive that the keeper's ear is against.
+pub var keeper_at: Name? = none
+
 fn random_seed() -> u32 { u32.wrap(Random.below(1_000_000)) }
 
 fn play(move: Move) { @diary.change(it => it.moves.push(move)) }
+
+// Returns whether the deed was done.
+pub fn tend(name: Name, deed: Deed) -> Bool {
+  if @now.refusal(name, deed) is not none { return false }
+  play(:tend(name, deed))
+  true
+}
+
+pub fn listen(name: Name) {
+  @keeper_at = name
+  _ = tend(name, :listen)
+}
+
+pub fn step_back() { @keeper_at = none }
 
 // The night takes a moment, which also keeps a double click from losing a day.
 pub action end_day() {
@@ -21,4 +38,5 @@ pub action end_day() {
 
   // Another tab may have ended the day meanwhile.
   if @now.day == today { play(:end_day) }
+  if @keeper_at is some(name) { listen(name) }
 }

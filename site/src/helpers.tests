@@ -2,7 +2,9 @@
 import json
 import test_tabs { BrowserTab, open_blank_tab, wait }
 
-import ./rules/season { Diary, Move }
+import ./audio/speaker { Clip, Speaker }
+import ./rules/colony { Colony }
+import ./rules/season { Diary, Move, Name }
 
 // Left alone in this season, Alder starts hungry and first starves on day 5. Bramble is crowded on
 // day 6, rears queens from day 7, pipes from day 9 and swarms on day 10.
@@ -19,4 +21,31 @@ pub fn open_on_day(day: Int) -> BrowserTab {
 pub fn end_day(tab: BrowserTab) {
   tab.click("End the day")
   wait(1s)
+}
+
+// What's really in a hive when the page is opened on that day.
+pub fn colony_on_day(day: Int, name: Name) -> Colony {
+  Diary { seed, moves: List.filled(day - 1, Move.end_day) }.replay().hive(name).bees
+}
+
+pub data FakeSpeaker { started: Int = 0 }
+
+pub FakeSpeaker is Speaker {
+  fn start(edit self, _clip: Clip) -> Int {
+    @started += 1
+    @started - 1
+  }
+
+  fn stop(self, _id: Int) {}
+  fn set_volume(self, _percent: Int) {}
+}
+
+// The clips that a FakeSpeaker has started and not yet stopped.
+pub fn playing() -> List<Clip> {
+  var clips = List<Clip>()
+  for id, start in Speaker.start.calls {
+    if not Speaker.stop.calls.any(stop => stop.args.id == id) { clips.push(start.args.clip) }
+  }
+
+  clips
 }

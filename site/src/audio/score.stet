@@ -41,6 +41,14 @@ pub fn notes(heard: Sound, layer: Layer) -> List<Note> {
   List.filled_by(voices, voice => Note { layer, voice, voices })
 }
 
+pub fn all_notes(heard: Sound) -> List<Note> {
+  claim every layer: Layer {
+    result.count(note => note.layer == layer) == heard.voices(layer)
+  }
+
+  Layer.all.flat_map(layer => notes(heard, layer))
+}
+
 // A number from 0 to 1 that differs from note to note, so that they don't keep step like a clock.
 fn Note.scatter(self, stride: F64) -> F64 {
   (F64(@voice + 3 * Int(@layer)) * stride).floor_mod(1.0)

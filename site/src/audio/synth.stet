@@ -3,7 +3,7 @@
 import math { tau }
 import random
 
-import ../rules/sound { Layer, Roar, Sound }
+import ../rules/sound { Layer }
 import ./score { Note }
 
 pub const sample_rate = 24_000
@@ -99,27 +99,26 @@ fn limited(mix: [F64]) -> List<F32> {
 }
 
 // One turn of a colony's hum, to be played as a loop.
-pub fn hum(heard: Sound) -> List<F32> {
+pub fn hum(notes: [Note]) -> List<F32> {
   var mix = List.filled(samples_in(score.loop_seconds), 0.0)
-  for layer in Layer.all { add_layer(edit mix, layer, score.notes(heard, layer)) }
+  for layer in Layer.all {
+    add_layer(edit mix, layer, notes.filter(note => note.layer == layer))
+  }
+
   limited(mix)
 }
 
 // A knuckle on the box, and then each guard's buzz, which sinks in pitch as she calms down.
-pub fn knock(roar: Roar) -> List<F32> {
-  var mix = List.filled(samples_in(roar.seconds() + 0.3), 0.0)
+pub fn knock(guards: Int, seconds: F64) -> List<F32> {
+  var mix = List.filled(samples_in(seconds + 0.3), 0.0)
   knuckle = Tone { start: 0.0, seconds: 0.12, pitches: (190.0, 80.0) }
   add_tone(edit mix, buzz(0.5), knuckle, progress => 0.9 * (1.0 - progress).powi(4))
 
   wave = buzz(0.85)
-  for guard in 0..roar.voices {
+  for guard in 0..guards {
     scatter = (F64(guard) * 0.618).floor_mod(1.0)
     pitch = 290.0 + 90.0 * scatter
-    tone = Tone {
-      start: 0.08 + 0.06 * scatter,
-      seconds: roar.seconds(),
-      pitches: (pitch, 0.65 * pitch),
-    }
+    tone = Tone { start: 0.08 + 0.06 * scatter, seconds, pitches: (pitch, 0.65 * pitch) }
 
     add_tone(edit mix, wave, tone, progress => 0.12 * score.roar_loudness(progress))
   }

@@ -1,6 +1,7 @@
 import ../rules/colony { Colony }
 import ../rules/examples { Example }
 import ../rules/jobs { Job, Worker }
+import ../rules/sound { Roar, Sound }
 
 fn power(samples: [F32]) -> F64 {
   samples.sum(sample => F64(sample * sample)) / F64(samples.size)
@@ -22,7 +23,9 @@ fn power_near(samples: [F32], pitch: F64) -> F64 {
   power(filtered)
 }
 
-fn hum_of(bees: Colony) -> List<F32> { hum(Sound.of(bees)) }
+fn hum_of(bees: Colony) -> List<F32> { hum(score.all_notes(Sound.of(bees))) }
+
+fn knock_on(bees: Colony) -> List<F32> { knock(Roar.of(bees).voices, Roar.of(bees).seconds()) }
 
 fn joined_by(take bees: Colony, count: Size, job: Job) -> Colony {
   bees.workers += List.filled(count, Worker { age: 0, job })
@@ -60,14 +63,14 @@ test "more bees at a job make its layer louder" {
 }
 
 test "the loop has no click where it comes round" {
-  samples = hum(Sound.of(Example.content.colony()).only(:nursing))
+  samples = hum(score.notes(Sound.of(Example.content.colony()), :nursing))
   steps = List.filled_by(samples.size - 1, at => (samples[at + 1] - samples[at]).abs())
   expect steps.any(step => step >= (samples[0] - samples[samples.size - 1]).abs())
   expect power(samples[..2400]) > 0.1 * power(samples)
 }
 
 test "two seconds after a knock, only a hungry colony is still roaring" {
-  expect knock(Roar.of(Example.content.colony())).size < 2 * sample_rate
+  expect knock_on(Example.content.colony()).size < 2 * sample_rate
   hungry = Example.hungry.colony()
-  expect power(knock(Roar.of(hungry))[48_000..52_000]) > power(hum_of(hungry))
+  expect power(knock_on(hungry)[48_000..52_000]) > power(hum_of(hungry))
 }

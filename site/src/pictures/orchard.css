@@ -1,8 +1,6 @@
 svg { display: block; width: 100% }
 
-.alder { --paint: #6fa3ad }
-.bramble { --paint: #cf7a62 }
-.clover { --paint: #ecc463 }
+.keeper { transition: transform 0.45s ease-in-out }
 
 .paint { fill: var(--paint) }
 .shadow { fill: #1d1a08; opacity: 0.2 }

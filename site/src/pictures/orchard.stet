@@ -1,6 +1,7 @@
 // The three hives as they look from outside, which gives very little away.
 import ../rules/colony { Colony }
 import ../rules/season { Name, Season }
+import ./keeper { Keeper }
 import ./scenery { Rain, Scenery, strewn }
 
 const ground = 448
@@ -10,7 +11,7 @@ const foragers_per_speck = 10
 
 fn place_of(name: Name) -> Int { 180 + 230 * Int(name) }
 
-pub view Orchard(now: Season) {
+pub view Orchard(now: Season, keeper_at: Name?) {
   <svg
     viewBox="0 0 {scenery.width} {scenery.height}"
     role="img"
@@ -24,6 +25,9 @@ pub view Orchard(now: Season) {
       <g class="hive {name.name}" transform="translate({place_of(name)} {ground})">
         <Hive bees={now.hive(name).bees}/>
       </g>
+    }
+    if keeper_at is some(name) {
+      <g class="keeper" style.transform="translate({place_of(name)}px, {ground}px)"><Keeper/></g>
     }
     if now.weather().sky == :rain { <Rain/> }
   </svg>

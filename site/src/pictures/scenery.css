@@ -10,7 +10,7 @@
 .zenith { stop-color: var(--zenith) }
 .horizon { stop-color: var(--horizon) }
 .sun { fill: #fff3b8 }
-.cloud { fill: var(--cloud); opacity: 0.85 }
+.cloud { fill: var(--cloud) }
 .far-hill { fill: color-mix(in srgb, var(--zenith) 60%, #b3c58f) }
 .near-hill { fill: color-mix(in srgb, var(--meadow) 60%, var(--horizon)) }
 .hedge { fill: color-mix(in srgb, var(--leaves) 60%, #3f6652) }

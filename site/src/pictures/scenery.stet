@@ -21,7 +21,7 @@ pub view Scenery(today: Weather) {
       for radius in [34, 52, 76] {
         <circle
           class="sun"
-          cx="470"
+          cx="560"
           cy="84"
           r={radius}
           opacity={if radius == 34 { 1.0 } else { 0.25 }}

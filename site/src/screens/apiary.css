@@ -1,5 +1,12 @@
 .apiary { display: grid; grid-template-columns: minmax(0, 1fr); gap: 1rem }
 
+.beside { display: grid }
+
+@media (min-width: 60rem) {
+  .apiary { grid-template: auto 1fr / minmax(0, 1fr) 27.5rem }
+  .beside { grid-area: 1 / 2 / span 2 }
+}
+
 .scene { position: relative; align-self: start; overflow: hidden; border-radius: 16px }
 .scene::after {
   content: "";
@@ -11,6 +18,21 @@
   transition: opacity 0.65s;
 }
 .scene.dusk::after { opacity: 0.93 }
+
+.stands { position: absolute; inset: 36% 5.6% 0 8.1%; display: flex }
+.stand { flex: 1; display: flex; align-items: end; justify-content: center; height: auto; padding: 0 0 3.5%; background: none; cursor: pointer }
+.stand span {
+  display: flex;
+  align-items: center;
+  gap: 0.4em;
+  padding: 0.3em 0.85em;
+  border-radius: 2em;
+  background: #20170ed9;
+  color: var(--wax);
+  font: 600 clamp(0.85rem, 1.6vw, 1.15rem) var(--font-heading);
+}
+.stand:hover span { background: #4a3519 }
+.stand[aria-pressed="true"] span { background: var(--wax); color: #241a10 }
 
 .today { position: absolute; top: 3%; left: 2.5%; color: #20281f }
 .today h2 { color: inherit; font-size: clamp(1.1rem, 3vw, 1.9rem) }

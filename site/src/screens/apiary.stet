@@ -3,14 +3,22 @@ import icons { Icon }
 
 import ../game
 import ../pictures/orchard { Orchard }
+import ../rules/season { Name }
 import ../rules/weather { Bloom, Sky, days_per_bloom, season_days }
 import ./news
+import ./visit { Invitation, Visit }
 
 pub view Apiary() {
   <div class="apiary">
     <div class="scene" class.dusk={game.end_day.running}>
-      <Orchard now={game.now}/>
+      <Orchard now={game.now} keeper_at={game.keeper_at}/>
       <Today/>
+      <div class="stands">
+        for name in Name.all { <Stand name={name}/> }
+      </div>
+    </div>
+    <div class="beside">
+      if game.keeper_at is some(name) { <Visit name={name} key={name}/> } else { <Invitation/> }
     </div>
     <section class="panel almanac" aria-label="Almanac">
       <Calendar/>
@@ -23,6 +31,24 @@ pub view Apiary() {
       </button>
     </section>
   </div>
+}
+
+// A button that covers one hive in the picture. A second press steps back from it.
+view Stand(name: Name) {
+  live is_here = game.keeper_at == name
+  live was_heard = game.now.visit(game.now.day, name).deeds.has(:listen)
+
+  <button
+    class="plain stand"
+    class.heard={@was_heard}
+    aria-label="Listen to {name.label}"
+    aria-pressed={@is_here}
+    on.click={if @is_here { game.step_back() } else { game.listen(name) }}
+  >
+    <span>
+      <Icon name={if @was_heard and not @is_here { icons.check } else { icons.ear }}/>{name.label}
+    </span>
+  </button>
 }
 
 table sky_icon(sky: Sky) -> icons.Drawing {

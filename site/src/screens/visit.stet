@@ -1,0 +1,36 @@
+// The panel for the hive that the keeper's ear is against.
+import icons { Icon }
+
+import ../game
+import ../preferences
+import ../rules/season { Name }
+import ../rules/sound { Sound }
+import ./turntable { AidChooser, Turntable }
+
+pub view Visit(name: Name) {
+  live bees = game.now.hive(name).bees
+
+  <section class="panel visit {name.name}" aria-label="At the hive">
+    <header><h2>{name.label}</h2><AidChooser/></header>
+    <div class="ear"><Turntable heard={Sound.of(@bees)} aid={preferences.aid}/></div>
+  </section>
+}
+
+// What the panel shows while the keeper is at none of the hives.
+pub view Invitation() {
+  <section class="panel invitation">
+    <Icon name={icons.ear}/>
+    <h2>"Press your ear to a hive"</h2>
+    <p>
+      "Opening a hive chills it and costs a day's foraging, so you keep yours by ear. Every sound in "
+      "the hum is made by bees at work. Bring all three colonies through to the honey harvest."
+    </p>
+    <dl>
+      <div class="begging"><dt>"Falling whimpers"</dt><dd>"They're hungry. Feed them."</dd></div>
+      <div class="fanning"><dt>"A rush of air"</dt><dd>"They're hot. Shade them."</dd></div>
+      <div class="idling"><dt>"A growl, then ticking"</dt><dd>"They'll swarm. Add space."</dd></div>
+    </dl>
+    <button class="primary" on.click={game.listen(:alder)}>"Start with Alder"</button>
+    <small class="muted">"Best with headphones. There are captions too."</small>
+  </section>
+}
