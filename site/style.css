@@ -44,3 +44,6 @@ p { margin: 0 }
 .fanning { --tint: #63dbe0 }
 .rearing { --tint: #ff8fd0 }
 .guarding { --tint: #9c9488 }
+
+/* Toasts sit over the sky, where they cover no buttons. */
+.toasts { --toasts-inset: 5rem auto auto max(1rem, 50% - 24rem) }

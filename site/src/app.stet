@@ -1,4 +1,5 @@
 import icons { Icon }
+import widgets/toasts
 
 import ./audio/speaker { Speaker, WebSpeaker }
 import ./preferences
@@ -19,6 +20,7 @@ view Page() {
       <Volume/>
     </header>
     <main><Apiary/></main>
+    <toasts.ToastList/>
   </div>
 }
 

@@ -10,6 +10,7 @@ pub live now = @diary.value.replay()
 
 // The hive that the keeper's ear is against.
 pub var keeper_at: Name? = none
+pub var is_roaring = false
 
 fn random_seed() -> u32 { u32.wrap(Random.below(1_000_000)) }
 
@@ -24,10 +25,20 @@ pub fn tend(name: Name, deed: Deed) -> Bool {
 
 pub fn listen(name: Name) {
   @keeper_at = name
+  settle()
   _ = tend(name, :listen)
 }
 
-pub fn step_back() { @keeper_at = none }
+pub fn step_back() {
+  @keeper_at = none
+  settle()
+}
+
+pub fn knock(name: Name) {
+  if tend(name, :knock) { @is_roaring = true }
+}
+
+pub fn settle() { @is_roaring = false }
 
 // The night takes a moment, which also keeps a double click from losing a day.
 pub action end_day() {

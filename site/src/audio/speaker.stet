@@ -15,10 +15,14 @@ pub port Speaker {
 
 unique type Playing { id: Int } cleanup Speaker.stop(id)
 
-// Plays a clip for as long as the task that calls this lasts.
+// Plays a clip until it ends, or until the task that calls this does.
 pub fn play(clip: Clip) {
   _playing = Playing { id: Speaker.start(clip) }
-  loop { await sleep(1h) }
+  match clip {
+    :hum(_) => loop { await sleep(1h) }
+    :knock(_, seconds) =>
+      await sleep(200ms + Duration.from_ms((1000.0 * seconds).to_int_clamped(0, 60_000)))
+  }
 }
 
 const fade_seconds = 0.06

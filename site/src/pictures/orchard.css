@@ -9,6 +9,11 @@ svg { display: block; width: 100% }
 .roof { fill: none; stroke: #54433a; stroke-width: 8; stroke-linecap: round; stroke-linejoin: round }
 .doorway { fill: #2a1b0e }
 
+.pole { stroke: #6b4c2f; stroke-width: 4; stroke-linecap: round }
+.canvas { fill: #fdf6e3 }
+.stripes { fill: #d0644c }
+.syrup { fill: #f5b83d; stroke: #fffaf0; stroke-width: 2 }
+
 .forager { offset-path: path("M0 0C-30 -40 30 -90 -6 -190"); offset-rotate: auto 90deg; offset-distance: 45% }
 .wings { fill: #fff; opacity: 0.8 }
 .body { fill: #f0b21f; stroke: #33230f; stroke-width: 1.2 }

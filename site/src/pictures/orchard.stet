@@ -23,7 +23,9 @@ pub view Orchard(now: Season, keeper_at: Name?) {
     }
     for name in Name.all {
       <g class="hive {name.name}" transform="translate({place_of(name)} {ground})">
+        if now.hive(name).bees.is_shaded { <Parasol boxes={now.hive(name).bees.boxes}/> }
         <Hive bees={now.hive(name).bees}/>
+        if now.visit(now.day, name).deeds.has(:feed) { <Feeder/> }
       </g>
     }
     if keeper_at is some(name) {
@@ -59,6 +61,31 @@ view Hive(bees: Colony) {
       </g>
     </g>
   }
+}
+
+view Parasol(boxes: Int) {
+  live height = stand_height + boxes * box_height + 62
+
+  <g class="parasol">
+    <path class="pole" d="M80 0L22 {-@height}"/>
+    <g transform="translate(22 {-@height}) rotate(-12)">
+      <path
+        class="canvas"
+        d="M-96 6Q-76-44 0-46Q76-44 96 6q-19-10-38 0q-19-10-38 0q-20-10-40 0q-19-10-38 0q-19-10-38 0Z"
+      />
+      <path
+        class="stripes"
+        d="M0-46Q-46-38-58 6q19-10 38 0Q-16-30 0-46Q46-38 58 6q-19-10-38 0Q16-30 0-46Z"
+      />
+    </g>
+  </g>
+}
+
+view Feeder() {
+  <g class="feeder">
+    <rect class="syrup" x="27" y="-70" width="22" height="29" rx="6"/>
+    <rect class="timber" x="25" y="-43" width="26" height="7"/>
+  </g>
 }
 
 // Yesterday's swarm hangs in the lime tree for a day, out of reach.

@@ -5,6 +5,8 @@ import ../game
 import ../preferences
 import ../rules/season { Name }
 import ../rules/sound { Sound }
+import ./care { CareButtons }
+import ./knock { Answer }
 import ./turntable { AidChooser, Turntable }
 
 pub view Visit(name: Name) {
@@ -13,6 +15,24 @@ pub view Visit(name: Name) {
   <section class="panel visit {name.name}" aria-label="At the hive">
     <header><h2>{name.label}</h2><AidChooser/></header>
     <div class="ear"><Turntable heard={Sound.of(@bees)} aid={preferences.aid}/></div>
+    <div class="knock">
+      <button disabled={game.now.refusal(name, :knock) is not none} on.click={game.knock(name)}>
+        <Icon name={icons.hand_fist}/>"Knock once"
+      </button>
+      <div>
+        if game.now.visit(game.now.day, name).roar is some(roar) {
+          <Answer
+            roar={roar}
+            aid={preferences.aid}
+            is_sounding={game.is_roaring}
+            on.settle={game.settle()}
+          />
+        } else {
+          <p class="muted">"The longer the roar takes to settle, the less food they have."</p>
+        }
+      </div>
+    </div>
+    <CareButtons name={name}/>
   </section>
 }
 

@@ -1,0 +1,16 @@
+.deeds { display: grid; grid-template-columns: 1fr 1fr; gap: 0.5rem }
+
+.deed {
+  display: grid;
+  grid-template-columns: auto 1fr;
+  gap: 0.1rem 0.6rem;
+  height: auto;
+  padding: 0.55rem 0.7rem;
+  border-color: #4a3924;
+  background: #33271a;
+  text-align: start;
+  white-space: normal;
+}
+.deed:enabled:hover { background: #453421 }
+.deed > :global(svg) { grid-row: span 2; width: 1.4rem; height: 1.4rem; color: var(--honey) }
+.deed small { color: var(--muted-foreground); font-size: 0.8rem; font-weight: 400 }

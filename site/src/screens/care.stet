@@ -1,0 +1,73 @@
+// The buttons with which the keeper acts on what she's heard.
+import icons { Icon }
+import widgets/toasts
+
+import ../game
+import ../rules/season { Deed, Name, Refusal }
+
+table excuse(refusal: Refusal) -> Str {
+  :season_over    => "The season is over"
+  :done_today     => "Done for today"
+  :no_bees        => "There are no bees"
+  :no_syrup       => "No syrup left"
+  :no_boxes       => "No boxes left"
+  :too_tall       => "It can't go higher"
+  :already_shaded => "The parasol is here"
+  :not_open       => "The hive is shut"
+  :no_cells       => "There are none"
+}
+
+pub fn give(name: Name, deed: Deed) {
+  if not game.tend(name, deed) { return }
+  notice = match deed {
+    :feed => "You set a jar of syrup at {name.label}'s door."
+    :add_box => "You slide an empty box under {name.label}."
+    :shade => "You move the parasol over {name.label}."
+    else => return
+  }
+
+  toasts.show(notice, duration: 3s)
+}
+
+// Under its label is a `note`, or else the reason why it can't be done.
+view DeedButton(label: Str, icon: icons.Drawing, note: Str, refusal: Refusal?, on.press) {
+  live detail: Text = if refusal is some(why) { excuse(why) } else { note }
+
+  <button
+    class="deed"
+    aria-label={label}
+    aria-description={@detail}
+    disabled={refusal is not none}
+    on.click={on.press()}
+  >
+    <Icon name={icon}/>
+    <b>{label}</b>
+    <small>{@detail}</small>
+  </button>
+}
+
+pub view CareButtons(name: Name) {
+  <div class="deeds">
+    <DeedButton
+      label="Feed"
+      icon={icons.droplet}
+      note="{game.now.syrup_left.with_noun("jar", "jars")} of syrup"
+      refusal={game.now.refusal(name, :feed)}
+      on.press={give(name, :feed)}
+    />
+    <DeedButton
+      label="Add space"
+      icon={icons.package_plus}
+      note={game.now.boxes_left.with_noun("spare box", "spare boxes")}
+      refusal={game.now.refusal(name, :add_box)}
+      on.press={give(name, :add_box)}
+    />
+    <DeedButton
+      label="Shade"
+      icon={icons.umbrella}
+      note="Your one parasol"
+      refusal={game.now.refusal(name, :shade)}
+      on.press={give(name, :shade)}
+    />
+  </div>
+}

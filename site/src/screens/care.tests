@@ -1,0 +1,69 @@
+import test_tabs { css, open_tab, wait }
+
+import ../audio/speaker { Speaker }
+import ../helpers { FakeSpeaker, end_day, open_on_day, playing }
+
+with test_tabs, Speaker = FakeSpeaker {}
+
+test "feeding a hungry hive quiets its whimpers, and a double click uses one jar" {
+  tab = open_on_day(1)
+  tab.click("Listen to Alder")
+  expect tab.count(css(".disc .begging path")) > 0
+  tab.double_click("Feed")
+  expect tab.count(css(".disc .begging path")) == 0
+  expect playing() is [:hum(notes)] and not notes.any(note => note.layer == :begging)
+  expect tab.count(css(".alder .feeder")) == 1 and tab.is_disabled("Feed")
+  tab.click("Listen to Clover")
+  expect tab.is_visible("2 jars of syrup")
+}
+
+test "two tabs share the same syrup, and say when it's gone" {
+  (first, second) = (open_on_day(1), open_tab("/"))
+  for (tab, name) in [(first, "Alder"), (second, "Bramble"), (first, "Clover")] {
+    tab.click("Listen to {name}")
+    tab.click("Feed")
+  }
+
+  end_day(second)
+  expect first.is_visible("No syrup left") and second.is_disabled("Feed")
+}
+
+test "a box and the parasol appear at the hive that was given them" {
+  tab = open_on_day(1)
+  tab.click("Listen to Bramble")
+  tab.click("Add space")
+  tab.click("Shade")
+  expect tab.count(css(".bramble .box")) == 3 and tab.count(css(".box")) == 7
+  expect tab.count(css(".bramble .parasol")) == 1
+  tab.click("Listen to Clover")
+  tab.click("Shade")
+  expect tab.count(css(".clover .parasol")) == 1 and tab.count(css(".parasol")) == 1
+  expect tab.is_visible("3 spare boxes")
+}
+
+test "a knock roars over the hum, once a day" {
+  tab = open_on_day(1)
+  tab.click("Listen to Alder")
+  tab.click("Knock once")
+
+  // Alder has about 130 workers, so seven guards, and its 150 meals are one day's food.
+  expect playing() is [:hum(_), roar] and roar == :knock(7, 4.2)
+  expect (tab.attribute(css(".roar"), "points") else "").cut_last(' ').1?.starts_with("210.0,")
+    == true
+  wait(5s)
+  expect playing() is [:hum(_)]
+  tab.click("Captions")
+  expect tab.is_visible("The roar settles in 4.2 seconds.") and tab.is_disabled("Knock once")
+  end_day(tab)
+  expect tab.is_enabled("Knock once")
+}
+
+test "a roar doesn't follow the keeper to another hive, or start again when she's back" {
+  tab = open_on_day(1)
+  tab.click("Listen to Alder")
+  tab.click("Knock once")
+  tab.click("Listen to Clover")
+  expect playing() is [:hum(_)]
+  tab.click("Listen to Alder")
+  expect playing() is [:hum(_)]
+}
