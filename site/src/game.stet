@@ -12,6 +12,12 @@ pub live now = @diary.value.replay()
 pub var keeper_at: Name? = none
 pub var is_roaring = false
 
+// The day on which she last lifted a roof, until she puts it back.
+var looking_on: Int? = none
+
+pub live is_looking_inside =
+  @looking_on == @now.day and @keeper_at is some(name) and @now.hive(name).bees.was_opened
+
 fn random_seed() -> u32 { u32.wrap(Random.below(1_000_000)) }
 
 fn play(move: Move) { @diary.change(it => it.moves.push(move)) }
@@ -39,6 +45,14 @@ pub fn knock(name: Name) {
 }
 
 pub fn settle() { @is_roaring = false }
+
+// A second look on the same day costs nothing more.
+pub fn look_inside(name: Name) {
+  _ = tend(name, :open)
+  @looking_on = @now.day
+}
+
+pub fn close_hive() { @looking_on = none }
 
 // The night takes a moment, which also keeps a double click from losing a day.
 pub action end_day() {

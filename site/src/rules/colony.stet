@@ -16,8 +16,10 @@ pub const fewest_rearers = 10
 pub const piping_age = 3
 pub const swarming_age = 4
 
-const places_per_box = 100
-const meals_per_place = 30
+// A place on the comb holds one worker, or some honey.
+pub const places_per_box = 100
+pub const meals_per_place = 30
+
 const days_of_syrup = 5
 const opening_chill = 6
 

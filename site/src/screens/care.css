@@ -14,3 +14,6 @@
 .deed:enabled:hover { background: #453421 }
 .deed > :global(svg) { grid-row: span 2; width: 1.4rem; height: 1.4rem; color: var(--honey) }
 .deed small { color: var(--muted-foreground); font-size: 0.8rem; font-weight: 400 }
+
+/* A button that can't be pressed says why, so it has to stay readable. */
+.deed:disabled { opacity: 0.75; background: none; color: var(--muted-foreground) }

@@ -69,5 +69,18 @@ pub view CareButtons(name: Name) {
       refusal={game.now.refusal(name, :shade)}
       on.press={give(name, :shade)}
     />
+    <DeedButton
+      label="Look inside"
+      icon={icons.eye}
+      note={
+        if game.now.hive(name).bees.was_opened {
+          "Already chilled today"
+        } else {
+          "Costs a day's forage"
+        }
+      }
+      refusal={none}
+      on.press={game.look_inside(name)}
+    />
   </div>
 }

@@ -1,6 +1,6 @@
 header { display: flex; flex-wrap: wrap; align-items: center; justify-content: space-between; gap: 0.5rem }
-.ear { flex: 1; display: grid; align-content: center }
-.ear:has(:global(figcaption)) { --disc-size: 15.5rem }
+.ear { flex: 1; display: grid; align-content: center; --disc-size: 22.5rem }
+.ear:has(:global(figcaption)) { --disc-size: 19rem }
 
 .invitation { align-items: center; justify-content: center; gap: 1.2rem; padding: 2rem; text-align: center }
 .invitation > :global(svg) { width: 4rem; height: 4rem; color: var(--honey); stroke-width: 1.2 }

@@ -6,6 +6,7 @@ import ../preferences
 import ../rules/season { Name }
 import ../rules/sound { Sound }
 import ./care { CareButtons }
+import ./inside { Inside }
 import ./knock { Answer }
 import ./turntable { AidChooser, Turntable }
 
@@ -33,6 +34,7 @@ pub view Visit(name: Name) {
       </div>
     </div>
     <CareButtons name={name}/>
+    if game.is_looking_inside { <Inside name={name}/> }
   </section>
 }
 

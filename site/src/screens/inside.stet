@@ -1,0 +1,44 @@
+// A hive with its roof off.
+import icons { Icon }
+import widgets/dialog
+
+import ../game
+import ../pictures/comb { Comb }
+import ../rules/colony { Colony }
+import ../rules/season { Name }
+import ./truth { RollCall, Tally, Vitals }
+
+// Lifting the roof lets the heat out, so this tells how things stood before that.
+fn findings(morning: Colony) -> Text {
+  if not morning.is_alive() { return "There's nothing here but empty comb." }
+  "This morning the colony was {truth.diagnosis(morning)}. Now it's chilled, and won't forage today."
+}
+
+pub view Inside(name: Name) {
+  live bees = game.now.hive(name).bees
+  live were_cells_cut = game.now.visit(game.now.day, name).deeds.has(:cut_cells)
+
+  <dialog.Dialog class="inside" aria-label="Inside {name.label}" on.close={game.close_hive()}>
+    <h2>"Inside {name.label}"</h2>
+    <p class="muted">{findings(game.now.hive(name).this_morning)}</p>
+    <div class="findings">
+      <div><Comb bees={@bees}/><Vitals bees={@bees}/></div>
+      <RollCall bees={@bees}>
+        view line(layer) { <Tally bees={@bees} layer={layer}/> }
+      </RollCall>
+    </div>
+    <footer>
+      <p role="status">
+        if @were_cells_cut {
+          "The queen cells are gone. A crowded colony will start new ones."
+        }
+      </p>
+      if game.now.refusal(name, :cut_cells) is none {
+        <button class="primary" on.click={_ = game.tend(name, :cut_cells)}>
+          <Icon name={icons.scissors}/>"Cut out the queen cells"
+        </button>
+      }
+      <button autofocus on.click={game.close_hive()}>"Close the hive"</button>
+    </footer>
+  </dialog.Dialog>
+}

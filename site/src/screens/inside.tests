@@ -1,0 +1,51 @@
+import test_tabs { css, open_tab, role }
+
+import ../audio/speaker { Speaker }
+import ../helpers { FakeSpeaker, end_day, open_on_day }
+
+with test_tabs, Speaker = FakeSpeaker {}
+
+test "an open hive shows every worker, and shivers afterward" {
+  tab = open_on_day(1)
+  tab.click("Listen to Alder")
+  tab.click("Look inside")
+  expect tab.has_text(role(:dialog), "This morning the colony was hungry.")
+
+  // Alder has 127 workers, and 150 meals in five cells, on a comb of 200 places.
+  expect tab.texts(css(".vitals dd")) == ["127", "1 day", "29°C", "66% full"]
+  expect tab.texts(css(".tally i")) == ["whimpers", "hum", "shiver", "roar, if knocked"]
+  expect tab.texts(css(".tally b")) == ["9", "45", "66", "7"]
+  expect tab.count(css(".comb .bee")) == 127 and tab.count(css(".comb .begging")) == 9
+  expect (tab.attribute(css(".comb .honey"), "d") else "").bytes.count(c => c == 'M') == 5
+  expect not tab.is_visible("Cut out the queen cells")
+  tab.click("Close the hive")
+  expect tab.count(css(".disc .warming path")) == 11 and tab.count(css(".disc .foraging path")) == 0
+  expect tab.count(css(".alder .forager")) == 0 and tab.count(css(".clover .forager")) > 0
+}
+
+test "cutting out the queen cells stops the piping and the swarm" {
+  tab = open_on_day(10)
+  tab.click("Listen to Bramble")
+  tab.click("Look inside")
+  expect tab.has_text(role(:dialog), "This morning the colony was crowded and about to swarm.")
+  expect tab.count(css(".queen-cell.piping")) == 2
+  tab.press("escape")
+
+  // The keeper who shuts the hive too soon can still go back in.
+  tab.click("Look inside")
+  tab.click("Cut out the queen cells")
+  expect tab.count(css(".queen-cell")) == 0
+  tab.click("Close the hive")
+  expect tab.count(css(".disc .piping path")) == 0
+  end_day(tab)
+  expect tab.count(css(".swarm")) == 0
+}
+
+test "a hive that's left open doesn't give a free look at the next day" {
+  (first, second) = (open_on_day(1), open_tab("/"))
+  first.click("Listen to Alder")
+  first.click("Look inside")
+  expect first.count(role(:dialog)) == 1
+  end_day(second)
+  expect first.count(role(:dialog)) == 0
+}
