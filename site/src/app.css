@@ -14,3 +14,6 @@ h1 img { width: 2rem }
 
 .volume { display: flex; align-items: center; gap: 0.5rem; margin-inline-start: auto; color: var(--muted-foreground) }
 .volume input { width: 6rem }
+
+.screens { margin: 0; border: 0; box-shadow: none }
+.screen { margin: 0; padding: 0 }

@@ -70,6 +70,11 @@ pub fn Season.is_over(self) -> Bool { @day == season_days }
 pub fn Season.weather(self) -> Weather { @forecast[min(@day, season_days - 1)] }
 pub fn Season.visit(self, day: Int, name: Name) -> Visit { @visits.get((day, name)) else Visit {} }
 
+// Until the harvest, the keeper knows a colony's past only for the days when she looked inside.
+pub fn Season.is_truth_known(self, day: Int, name: Name) -> Bool {
+  @is_over() or @visit(day, name).deeds.has(:open)
+}
+
 // Why a deed can't be done now, or none if it can.
 pub fn Season.refusal(self, name: Name, deed: Deed) -> Refusal? {
   bees = @hive(name).bees

@@ -13,8 +13,7 @@ pub fn diagnosis(bees: Colony) -> Text {
     troubles.push(if bees.piping_queens() > 0 { "about to swarm" } else { "rearing queens" })
   }
 
-  last = troubles.pop() else return "content"
-  if troubles.is_empty() { last } else { "{troubles.join(", ")} and {last}" }
+  vocabulary.listed(troubles) else "content"
 }
 
 pub view Vitals(bees: Colony) {

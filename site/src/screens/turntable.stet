@@ -15,12 +15,12 @@ task watch_visibility {
   }
 }
 
-pub view Turntable(heard: Sound, aid: Aid, is_tinted: Bool = false) {
+pub view Turntable(heard: Sound, aid: Aid, is_tinted: Bool = false, is_paused: Bool = false) {
   // Each new start draws a new needle, which sets off from the top along with the sound.
   var starts = 0
 
   task hum {
-    run while @is_page_visible
+    run while @is_page_visible and not is_paused
     restart on heard
 
     @starts += 1
@@ -30,7 +30,9 @@ pub view Turntable(heard: Sound, aid: Aid, is_tinted: Bool = false) {
   <figure class="turntable">
     <div class="platter">
       <Disc heard={if aid == :ears { none } else { heard }} is_tinted={is_tinted}/>
-      <div class="needle" key={@starts} style.animation-duration="{score.loop_seconds}s"></div>
+      if not is_paused {
+        <div class="needle" key={@starts} style.animation-duration="{score.loop_seconds}s"></div>
+      }
     </div>
     if aid == :words {
       <figcaption aria-live="polite">{vocabulary.caption(heard)}</figcaption>

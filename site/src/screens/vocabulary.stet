@@ -27,3 +27,9 @@ fn strength(layer: Layer, voices: Int) -> Str {
   loud_at = words(layer).loud_at
   if voices >= loud_at { "loud" } else if 2 * voices >= loud_at { "clear" } else { "faint" }
 }
+
+// Joins phrases as in "a, b and c". It's none if there are none.
+pub fn listed(phrases: [Text]) -> Text? {
+  last = try phrases.last()
+  if phrases.size == 1 { last } else { "{phrases[..phrases.size - 1].join(", ")} and {last}" }
+}

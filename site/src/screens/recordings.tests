@@ -1,0 +1,84 @@
+import test_tabs { css, wait }
+
+import ../audio/speaker { Speaker }
+import ../helpers { FakeSpeaker, end_day, open_on_day, playing }
+
+with test_tabs, Speaker = FakeSpeaker {}
+
+test "there's nothing to replay on the first day" {
+  tab = open_on_day(1)
+  tab.click("Listen to Alder")
+  tab.click("Recordings")
+  expect tab.is_visible("No recordings yet") and playing().is_empty()
+}
+
+test "a recording plays just what the keeper heard, with her knock" {
+  tab = open_on_day(1)
+  tab.click("Listen to Alder")
+  tab.click("Knock once")
+  heard = playing()
+  tab.click("Feed")
+  end_day(tab)
+  tab.click("Recordings")
+  tab.click("Your knock")
+  expect heard.size == 2 and playing() == heard
+  expect tab.has_text(css(".story"), "You listened, knocked and fed it.")
+  wait(5s)
+  tab.click("Pause")
+  expect playing().is_empty()
+}
+
+test "until the harvest, the truth is shown only where the keeper looked" {
+  tab = open_on_day(2)
+  tab.click("Listen to Clover")
+  tab.click("Look inside")
+  tab.click("Close the hive")
+  end_day(tab)
+  tab.click("Recordings")
+  expect tab.is_visible("The truth is sealed") and tab.count(css(".comb, .tinted")) == 0
+  expect tab.count(css(".bar.sealed")) == 5
+  tab.click("Clover, day 2")
+  expect tab.is_visible("It was content") and tab.count(css(".comb, .tinted")) == 2
+}
+
+test "after the harvest, every recording has its truth" {
+  tab = open_on_day(25)
+  tab.click("Recordings")
+  expect tab.count(css(".bar")) == 72 and tab.count(css(".bar.sealed")) == 0
+  expect tab.is_visible("It was hungry")
+  expect tab.texts(css(".vitals dd")) == ["127", "1 day", "35°C", "66% full"]
+  expect tab.texts(css(".tally i")) == ["whimpers", "rattle", "swoops", "hum", "roar, if knocked"]
+  expect tab.texts(css(".tally b")) == ["9", "2", "64", "45", "7"]
+
+  // A full bar is 280 workers.
+  expect (tab.attribute(css(".take[aria-pressed=true] .begging"), "style") else "").contains("3.2%")
+  tab.click("Bramble, day 10")
+  expect tab.is_visible("It was crowded and about to swarm")
+  expect tab.texts(css(".story")) == ["Sunny, 25°C. You didn't visit. It swarmed that evening."]
+  expect tab.count(css(".take[aria-pressed=true] .swarmed")) == 1
+}
+
+test "one job can be heard and seen alone" {
+  tab = open_on_day(25)
+  tab.click("Recordings")
+  whole = playing()
+  tab.click("Beggars: 9")
+  expect playing() is [:hum(notes)]
+    and notes.size == 5
+    and notes.all(note => note.layer == :begging)
+  expect tab.count(css(".bee.dimmed")) == 127 - 9
+  tab.click("Beggars: 9")
+  expect playing() == whole
+}
+
+test "playing day by day stops at the last recording, and starts over from there" {
+  tab = open_on_day(4)
+  tab.click("Recordings")
+  tab.click("Play day by day")
+  wait(4s)
+  expect tab.is_visible("Alder on day 2")
+  wait(20s)
+  expect tab.is_visible("Alder on day 3")
+  tab.click("Play day by day")
+  expect tab.is_visible("Alder on day 1")
+}
