@@ -1,4 +1,5 @@
 import icons { Icon }
+import widgets/dialog
 import widgets/tabs
 import widgets/toasts
 import widgets/tooltips
@@ -8,8 +9,12 @@ import ./game
 import ./preferences
 import ./screens/apiary { Apiary }
 import ./screens/recordings { Recordings }
+import ./screens/season_menu { SeasonMenu }
 
 with Speaker = WebSpeaker {}
+
+// A season is never thrown away without asking.
+claim before game.start(_) { dialog.confirm returned true }
 
 table Screen | label: Str {
   apiary     | "Apiary"
@@ -44,17 +49,20 @@ view Page() {
         view label(tab) { {tab.label} }
       </tabs.Tabs>
       <Volume/>
+      <SeasonMenu/>
     </header>
     <main>
       <tabs.Panel id="screens" class="screen">
         match @screen {
-          :apiary => <Apiary/>
-          :recordings => <Recordings/>
+          :apiary => <Apiary on.replay={show(:recordings)}/>
+          // The key changes when a season starts over, which forgets the chosen recording.
+          :recordings => <Recordings key={game.now.day == 0}/>
         }
       </tabs.Panel>
     </main>
     <tooltips.Tooltips/>
     <toasts.ToastList/>
+    <dialog.ConfirmDialog/>
   </div>
 }
 

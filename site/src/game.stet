@@ -2,10 +2,12 @@
 import storage
 
 import ./rules/season { Deed, Diary, Move, Name }
+import ./rules/weather { season_days }
 
 var first_seed = random_seed()
 
 live diary = storage.slot("diary", Diary { seed: @first_seed })
+pub live seed = @diary.value.seed
 pub live now = @diary.value.replay()
 
 // The hive that the keeper's ear is against.
@@ -18,7 +20,7 @@ var looking_on: Int? = none
 pub live is_looking_inside =
   @looking_on == @now.day and @keeper_at is some(name) and @now.hive(name).bees.was_opened
 
-fn random_seed() -> u32 { u32.wrap(Random.below(1_000_000)) }
+pub fn random_seed() -> u32 { u32.wrap(Random.below(1_000_000)) }
 
 fn play(move: Move) { @diary.change(it => it.moves.push(move)) }
 
@@ -64,4 +66,16 @@ pub action end_day() {
   // Another tab may have ended the day meanwhile.
   if @now.day == today { play(:end_day) }
   if @keeper_at is some(name) { listen(name) }
+}
+
+pub fn skip_to_harvest() {
+  days_left = season_days - @now.day
+  @diary.change(it => it.moves.grow_by(days_left, :end_day))
+}
+
+pub fn start(chosen_seed: u32) {
+  end_day.stop()
+  step_back()
+  close_hive()
+  @diary.set(Diary { seed: chosen_seed })
 }

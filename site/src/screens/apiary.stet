@@ -5,32 +5,47 @@ import ../game
 import ../pictures/orchard { Orchard }
 import ../rules/season { Name }
 import ../rules/weather { Bloom, Sky, days_per_bloom, season_days }
+import ./harvest_home { Honey, Ledger }
 import ./news
 import ./visit { Invitation, Visit }
 
-pub view Apiary() {
+pub view Apiary(on.replay) {
+  live is_over = game.now.is_over()
+
   <div class="apiary">
     <div class="scene" class.dusk={game.end_day.running}>
-      <Orchard now={game.now} keeper_at={game.keeper_at}/>
+      <Orchard now={game.now} keeper_at={if @is_over { none } else { game.keeper_at }}/>
       <Today/>
-      <div class="stands">
-        for name in Name.all { <Stand name={name}/> }
-      </div>
+      if not @is_over {
+        <div class="stands">
+          for name in Name.all { <Stand name={name}/> }
+        </div>
+      }
     </div>
     <div class="beside">
-      if game.keeper_at is some(name) { <Visit name={name} key={name}/> } else { <Invitation/> }
+      if @is_over {
+        <Honey on.replay={on.replay()}/>
+      } else if game.keeper_at is some(name) {
+        <Visit name={name} key={name}/>
+      } else {
+        <Invitation/>
+      }
     </div>
-    <section class="panel almanac" aria-label="Almanac">
-      <Calendar/>
-      <div class="news" role="status">
-        for line in news.mishaps(game.now) { <p class="danger">{line}</p> }
-        <p>{news.almanac(game.now)}</p>
-      </div>
-      <button class="primary" on.click={game.end_day()}>
-        <Icon name={icons.moon}/>"End the day"
-      </button>
-    </section>
+    if @is_over { <Ledger/> } else { <Almanac/> }
   </div>
+}
+
+view Almanac() {
+  <section class="panel almanac" aria-label="Almanac">
+    <Calendar/>
+    <div class="news" role="status">
+      for line in news.mishaps(game.now) { <p class="danger">{line}</p> }
+      <p>{news.almanac(game.now)}</p>
+    </div>
+    <button class.primary={game.keeper_at is not none} on.click={game.end_day()}>
+      <Icon name={icons.moon}/>"End the day"
+    </button>
+  </section>
 }
 
 // A button that covers one hive in the picture. A second press steps back from it.
@@ -61,7 +76,9 @@ view Today() {
   live today = game.now.weather()
 
   <div class="today">
-    <h2>"Day {game.now.day + 1} of {season_days}"</h2>
+    <h2>
+      if game.now.is_over() { "Harvest" } else { "Day {game.now.day + 1} of {season_days}" }
+    </h2>
     <p><Icon name={sky_icon(@today.sky)}/>"{@today.sky.label}, {@today.air}°C"</p>
   </div>
 }

@@ -52,3 +52,11 @@ test "a save that can't be read gives a fresh season" {
   tab.reload()
   expect tab.is_visible("Day 1 of 24")
 }
+
+test "the season goes on when nothing can be saved" {
+  tab = open_on_day(1)
+  tab.set_storage_full(true)
+  end_day(tab)
+  end_day(tab)
+  expect tab.is_visible("Day 3 of 24")
+}

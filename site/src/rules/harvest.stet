@@ -1,0 +1,55 @@
+// What a season comes to.
+import fields
+
+import ./colony { Colony }
+import ./season { Deed, Diary, Move, Name, Season }
+import ./weather { season_days }
+
+const meals_per_jar = 150
+const days_left_for_bees = 5
+
+pub fn jars_from(bees: Colony) -> Int {
+  spec left = bees.stores - result * meals_per_jar
+
+  // The keeper takes every whole jar that she can, but never the bees' last five days of food.
+  claim result == 0 or (result > 0 and left >= 5 * bees.workers.size)
+  claim left < 5 * bees.workers.size + meals_per_jar
+
+  max(bees.stores - days_left_for_bees * bees.workers.size, 0) / meals_per_jar
+}
+
+pub fn jars(now: Season) -> Int { Name.all.sum(name => jars_from(now.hive(name).bees)) }
+
+// What the same bees would have given in the same weather, with no keeper at all.
+pub fn jars_if_left_alone(seed: u32) -> Int {
+  jars(Diary { seed, moves: List.filled(season_days, Move.end_day) }.replay())
+}
+
+pub data Report {
+  hive: Text,
+  jars: Int,
+  workers: Int,
+  swarms: Int,
+  starved: Int,
+  listens: Int,
+  looks: Int,
+}
+
+pub Report is fields.Fields
+
+pub fn report(now: Season, name: Name) -> Report {
+  hive = now.hive(name)
+  Report {
+    hive: name.label,
+    jars: jars_from(hive.bees),
+    workers: hive.bees.workers.size,
+    swarms: hive.swarms(),
+    starved: hive.starved(),
+    listens: days_with(now, name, :listen),
+    looks: days_with(now, name, :open),
+  }
+}
+
+fn days_with(now: Season, name: Name, deed: Deed) -> Int {
+  List.filled_by(season_days, day => now.visit(day, name)).count(visit => visit.deeds.has(deed))
+}

@@ -1,0 +1,64 @@
+import test_tabs { css, role }
+
+import ../audio/speaker { Speaker }
+import ../helpers { FakeSpeaker, end_day, open_on_day, playing }
+
+with test_tabs, Speaker = FakeSpeaker {}
+
+test "the last day leads to a harvest that adds up" {
+  tab = open_on_day(24)
+  tab.click("Listen to Clover")
+  end_day(tab)
+
+  // The hives end with 561, 1,297 and 1,987 meals. Each worker keeps five, and a jar takes 150.
+  expect tab.texts(css("tbody tr"))
+    == ["Alder 1 80 0 118 0 0", "Bramble 3 164 1 14 0 0", "Clover 7 160 1 0 1 0"]
+  expect tab.is_visible("11 jars of honey") and tab.count(css(".jar")) == 11
+  expect tab.has_text(css(".verdict"), "Bees starved and bees swarmed.")
+  expect playing().is_empty() and not tab.is_visible("End the day")
+}
+
+test "a look on the last day costs honey that leaving alone wouldn't" {
+  tab = open_on_day(24)
+  tab.click("Listen to Clover")
+  tab.click("Look inside")
+  tab.click("Close the hive")
+  end_day(tab)
+  expect tab.is_visible("Left alone, these bees would have given 11.")
+  expect tab.count(css(".jar")) < 11 and tab.texts(css("tbody tr"))[2].ends_with(" 1 1")
+}
+
+test "skipping to the harvest leaves the bees alone" {
+  tab = open_on_day(3)
+  tab.click("Season")
+  tab.click("Skip to the harvest")
+  tab.click("Leave them to it")
+  expect tab.is_visible("11 jars of honey")
+  tab.click("Replay it beside the truth")
+  expect tab.is_visible("Alder on day 1")
+}
+
+test "a season starts again only after a yes" {
+  tab = open_on_day(1)
+  first_morning = tab.screen()
+  tab.click("Listen to Alder")
+  end_day(tab)
+  for answer in ["Cancel", "Start again"] {
+    expect tab.is_visible("Day 2 of 24")
+    tab.click("Season")
+    tab.click("Try this season again")
+    tab.click(role(:button, answer))
+  }
+
+  expect tab.screen() == first_morning
+}
+
+test "another season has other bees" {
+  tab = open_on_day(25)
+  tab.click("Keep another season")
+  tab.click("Start again")
+  expect tab.is_visible("Day 1 of 24")
+  expect tab.stored(:local, "diary") is some(diary)
+    and diary.contains(`"seed":`)
+    and not diary.contains(`"seed":5,`)
+}
