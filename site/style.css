@@ -29,6 +29,8 @@ p { margin: 0 }
   background: var(--panel);
 }
 
+.knock { display: grid; grid-template-columns: 8rem 1fr; align-items: center; gap: 0.9rem; min-height: 2.8rem; font-size: 0.85rem }
+
 /* Each hive has its paint, and each job its tint, wherever they appear. */
 .alder { --paint: #6fa3ad }
 .bramble { --paint: #cf7a62 }

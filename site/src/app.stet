@@ -8,6 +8,7 @@ import ./audio/speaker { Speaker, WebSpeaker }
 import ./game
 import ./preferences
 import ./screens/apiary { Apiary }
+import ./screens/field_guide { FieldGuide }
 import ./screens/recordings { Recordings }
 import ./screens/season_menu { SeasonMenu }
 
@@ -19,6 +20,7 @@ claim before game.start(_) { dialog.confirm returned true }
 table Screen | label: Str {
   apiary     | "Apiary"
   recordings | "Recordings"
+  guide      | "Field guide"
 }
 
 var screen = Screen.apiary
@@ -57,6 +59,7 @@ view Page() {
           :apiary => <Apiary on.replay={show(:recordings)}/>
           // The key changes when a season starts over, which forgets the chosen recording.
           :recordings => <Recordings key={game.now.day == 0}/>
+          :guide => <FieldGuide/>
         }
       </tabs.Panel>
     </main>

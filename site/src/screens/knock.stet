@@ -1,4 +1,6 @@
 // The answer to a knock, which is heard once and then stays on the screen.
+import icons { Icon }
+
 import ../audio/speaker
 import ../pictures/roar_trace { RoarTrace }
 import ../preferences { Aid }
@@ -28,4 +30,16 @@ pub view Answer(roar: Roar, aid: Aid, is_sounding: Bool, on.settle) {
       {settling(roar)}
     }
   </p>
+}
+
+// A knock that can be heard as often as you like, since no hive is there to be knocked.
+pub view ReplayedKnock(label: Str, roar: Roar) {
+  var is_sounding = false
+
+  <div class="knock">
+    <button on.click={@is_sounding = true}><Icon name={icons.hand_fist}/>{label}</button>
+    <div>
+      <Answer roar={roar} aid={:trace} is_sounding={@is_sounding} on.settle={@is_sounding = false}/>
+    </div>
+  </div>
 }

@@ -3,7 +3,6 @@
 .player { --disc-size: 15.5rem }
 .controls { display: flex; justify-content: center; gap: 0.5rem }
 .controls [aria-pressed="true"] { background: var(--wax); color: #241a10 }
-.knock { display: grid; grid-template-columns: auto 1fr; align-items: center; gap: 0.9rem }
 
 .findings { flex: 1; display: grid; gap: 1rem 1.5rem; --comb-height: 16.5rem }
 .findings > div { display: grid; align-content: space-between }

@@ -6,8 +6,8 @@ import ../pictures/comb { Comb }
 import ../preferences
 import ../rules/colony { Colony }
 import ../rules/season { Name }
-import ../rules/sound { Layer, Roar, Sound }
-import ./knock { Answer }
+import ../rules/sound { Layer, Sound }
+import ./knock { ReplayedKnock }
 import ./story
 import ./timeline { Timeline }
 import ./truth { RollCall, Tally, Vitals }
@@ -71,7 +71,7 @@ pub view Recordings() {
           </button>
         </div>
         if game.now.visit(@day, @name).roar is some(roar) {
-          <RecordedKnock roar={roar} key="{@name.name} {@day}"/>
+          <ReplayedKnock label="Your knock" roar={roar} key="{@name.name} {@day}"/>
         }
       </section>
       <section class="panel truth" aria-label="The truth">
@@ -104,17 +104,6 @@ pub view Recordings() {
       </p>
     </section>
   }
-}
-
-view RecordedKnock(roar: Roar) {
-  var is_sounding = false
-
-  <div class="knock">
-    <button on.click={@is_sounding = true}><Icon name={icons.hand_fist}/>"Your knock"</button>
-    <div>
-      <Answer roar={roar} aid={:trace} is_sounding={@is_sounding} on.settle={@is_sounding = false}/>
-    </div>
-  </div>
 }
 
 view Revealed(bees: Colony, edit singled_out: Layer?) {

@@ -8,5 +8,3 @@ dl { width: 100%; margin: 0 }
 dl div { display: flex; justify-content: space-between; gap: 1rem; padding: 0.6rem 0; border-top: 1px solid var(--border) }
 dt { color: var(--tint); font: italic 1.1rem var(--font-heading); text-align: start }
 dd { margin: 0; text-align: end }
-
-.knock { display: grid; grid-template-columns: auto 1fr; align-items: center; gap: 0.9rem; min-height: 2.8rem; font-size: 0.85rem }

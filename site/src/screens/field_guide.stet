@@ -1,0 +1,115 @@
+// Teaches each layer of the hum, from example colonies whose bees are really doing that job.
+import icons { Icon }
+
+import ../pictures/disc { Disc }
+import ../rules/examples { Example }
+import ../rules/sound { Layer, Roar, Sound }
+import ./knock { ReplayedKnock }
+import ./turntable { Turntable }
+import ./vocabulary { words }
+
+data Entry { key layer: Layer, example: Example, meaning: Text }
+
+const entries: List<Entry> = [
+  Entry {
+    layer: :begging,
+    example: :hungry,
+    meaning: "Hunger. They have under two days of food, and it's louder as that runs out. Feed them.",
+  },
+  Entry {
+    layer: :fanning,
+    example: :hot,
+    meaning: "Heat. Fanners can't forage, and a hot nest loses brood. Shade helps on a sunny day.",
+  },
+  Entry {
+    layer: :warming,
+    example: :chilled,
+    meaning: "Cold, from the weather or a lifted roof. Leave them be, and it will pass.",
+  },
+  Entry {
+    layer: :idling,
+    example: :crowded,
+    meaning: "Crowding, the first warning of a swarm. They have no comb to work on. Add space once it's loud.",
+  },
+  Entry {
+    layer: :rearing,
+    example: :swarming,
+    meaning: "The second warning. They're building queen cells. Space still works, until you hear toots.",
+  },
+  Entry {
+    layer: :piping,
+    example: :swarming,
+    meaning: "The last warning. They swarm tonight or tomorrow, unless you look inside and cut out the cells.",
+  },
+  Entry {
+    layer: :nursing,
+    example: :content,
+    meaning: "The steady note of brood being fed. The bigger the colony, the fuller it sounds.",
+  },
+  Entry {
+    layer: :foraging,
+    example: :content,
+    meaning: "Traffic at the door. Every bee with a trouble to see to is one fewer bringing in honey.",
+  },
+  Entry {
+    layer: :dancing,
+    example: :content,
+    meaning: "Good flowers have been found. When the dancing stops, little is coming in.",
+  },
+]
+
+pub view FieldGuide() {
+  var chosen: Entry? = none
+
+  <div class="guide">
+    <div class="entries">
+      for entry in entries {
+        <button
+          class="plain entry {entry.layer.name}"
+          aria-label={words(entry.layer).bees}
+          aria-description={entry.meaning}
+          aria-pressed={@chosen == entry}
+          on.click={@chosen = if @chosen == entry { none } else { entry }}
+        >
+          <Disc heard={Sound.of(entry.example.colony()).only(entry.layer)} is_tinted={true}/>
+          <span><i>{words(entry.layer).noise}</i><b>{words(entry.layer).bees}</b></span>
+          <small>{entry.meaning}</small>
+        </button>
+      }
+    </div>
+    <section class="panel" aria-label="Listening bench">
+      <div class="bench">
+        if @chosen is some(entry) {
+          <Sample entry={entry}/>
+        } else {
+          <Icon name={icons.audio_lines}/>
+          <h2>"Nine sounds in one hum"</h2>
+          <p>
+            "Choose one to hear it. On a disc, time runs clockwise, and higher notes are nearer the rim."
+          </p>
+        }
+      </div>
+      <h3>"The knock"</h3>
+      <p class="muted">
+        "The guards roar for a second if they have five days of food, and for five seconds if they have none. It warns of hunger before anyone whimpers."
+      </p>
+      <ReplayedKnock label="Well fed" roar={Roar.of(Example.content.colony())}/>
+      <ReplayedKnock label="Starving" roar={Roar.of(Example.hungry.colony())}/>
+    </section>
+  </div>
+}
+
+view Sample(entry: Entry) {
+  var is_alone = true
+  live whole = Sound.of(entry.example.colony())
+
+  <Turntable
+    heard={if @is_alone { @whole.only(entry.layer) } else { @whole }}
+    aid={:trace}
+    is_tinted={true}
+  />
+  <div class="segmented">
+    <button aria-pressed={@is_alone} on.click={@is_alone = true}>"Alone"</button>
+    <button aria-pressed={not @is_alone} on.click={@is_alone = false}>"In the whole hive"</button>
+  </div>
+}
