@@ -8,6 +8,7 @@ import ./audio/speaker { Speaker, WebSpeaker }
 import ./game
 import ./preferences
 import ./screens/apiary { Apiary }
+import ./screens/ear_test { EarTest }
 import ./screens/field_guide { FieldGuide }
 import ./screens/recordings { Recordings }
 import ./screens/season_menu { SeasonMenu }
@@ -21,6 +22,7 @@ table Screen | label: Str {
   apiary     | "Apiary"
   recordings | "Recordings"
   guide      | "Field guide"
+  ear_test   | "Ear test"
 }
 
 var screen = Screen.apiary
@@ -60,6 +62,7 @@ view Page() {
           // The key changes when a season starts over, which forgets the chosen recording.
           :recordings => <Recordings key={game.now.day == 0}/>
           :guide => <FieldGuide/>
+          :ear_test => <EarTest/>
         }
       </tabs.Panel>
     </main>

@@ -1,0 +1,28 @@
+import test_tabs { css, open_tab }
+
+import ../audio/speaker { Speaker }
+import ../helpers { FakeSpeaker, playing }
+
+with test_tabs, Speaker = FakeSpeaker {}
+
+fn guess_by_ear() -> Text {
+  [:hum(notes)] = playing() else panic("one hum should be playing")
+  if notes.any(note => note.layer == :begging) { return "Hungry" }
+  if notes.any(note => note.layer == :fanning) { return "Hot" }
+  if notes.any(note => note.layer == :idling) { "Swarming" } else { "Content" }
+}
+
+test "someone who goes by the sound is always right, and a wrong guess doesn't score" {
+  tab = open_tab("/")
+  tab.click("Ear test")
+  tab.click("Play a colony")
+  for _ in 0..12 {
+    expect tab.count(css(".notes path")) == 0
+    tab.click(guess_by_ear())
+    expect tab.has_text(css(".outcome"), "Yes,") and tab.count(css(".notes path")) > 0
+    tab.click("Next colony")
+  }
+
+  tab.double_click(if guess_by_ear() == "Hot" { "Hungry" } else { "Hot" })
+  expect tab.has_text(css(".outcome"), "No,") and tab.texts(css(".score")) == ["12 of 13 right"]
+}
