@@ -12,7 +12,9 @@ header { display: flex; flex-wrap: wrap; align-items: center; gap: 0.5rem 2rem }
 h1 { display: flex; align-items: center; gap: 0.6rem; font-size: 1.6rem }
 h1 img { width: 2rem }
 
-.volume { display: flex; align-items: center; gap: 0.5rem; margin-inline-start: auto; color: var(--muted-foreground) }
+.tools, .volume { display: flex; align-items: center; gap: 0.5rem }
+.tools { margin-inline-start: auto }
+.volume { color: var(--muted-foreground) }
 .volume input { width: 6rem }
 
 .screens { margin: 0; border: 0; box-shadow: none }

@@ -10,6 +10,7 @@ import ./preferences
 import ./screens/apiary { Apiary }
 import ./screens/ear_test { EarTest }
 import ./screens/field_guide { FieldGuide }
+import ./screens/keys { KeysHelp }
 import ./screens/recordings { Recordings }
 import ./screens/season_menu { SeasonMenu }
 
@@ -39,7 +40,7 @@ task follow_volume {
 }
 
 view Page() {
-  <div class="page dark">
+  <div class="page dark" on.keydown={if @screen == :apiary { keys.press(event) }}>
     <header>
       <h1><img src="/icon.svg" alt=""/>"Listening to the Hives"</h1>
       <tabs.Tabs
@@ -52,8 +53,7 @@ view Page() {
       >
         view label(tab) { {tab.label} }
       </tabs.Tabs>
-      <Volume/>
-      <SeasonMenu/>
+      <div class="tools"><Volume/><KeysHelp/><SeasonMenu/></div>
     </header>
     <main>
       <tabs.Panel id="screens" class="screen">

@@ -30,12 +30,13 @@ pub fn give(name: Name, deed: Deed) {
 }
 
 // Under its label is a `note`, or else the reason why it can't be done.
-view DeedButton(label: Str, icon: icons.Drawing, note: Str, refusal: Refusal?, on.press) {
+view DeedButton(label: Str, icon: icons.Drawing, tip: Str, note: Str, refusal: Refusal?, on.press) {
   live detail: Text = if refusal is some(why) { excuse(why) } else { note }
 
   <button
     class="deed"
     aria-label={label}
+    data-tip={tip}
     aria-description={@detail}
     disabled={refusal is not none}
     on.click={on.press()}
@@ -51,6 +52,7 @@ pub view CareButtons(name: Name) {
     <DeedButton
       label="Feed"
       icon={icons.droplet}
+      tip="For falling whimpers, or a roar that lingers"
       note="{game.now.syrup_left.with_noun("jar", "jars")} of syrup"
       refusal={game.now.refusal(name, :feed)}
       on.press={give(name, :feed)}
@@ -58,6 +60,7 @@ pub view CareButtons(name: Name) {
     <DeedButton
       label="Add space"
       icon={icons.package_plus}
+      tip="For a loud growl, or ticking"
       note={game.now.boxes_left.with_noun("spare box", "spare boxes")}
       refusal={game.now.refusal(name, :add_box)}
       on.press={give(name, :add_box)}
@@ -65,6 +68,7 @@ pub view CareButtons(name: Name) {
     <DeedButton
       label="Shade"
       icon={icons.umbrella}
+      tip="For a rush of air on a sunny day"
       note="Your one parasol"
       refusal={game.now.refusal(name, :shade)}
       on.press={give(name, :shade)}
@@ -72,6 +76,7 @@ pub view CareButtons(name: Name) {
     <DeedButton
       label="Look inside"
       icon={icons.eye}
+      tip="For toots, or when you have to know. It chills the hive."
       note={
         if game.now.hive(name).bees.was_opened {
           "Already chilled today"

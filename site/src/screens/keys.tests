@@ -1,0 +1,28 @@
+import test_tabs { css, wait }
+
+import ../audio/speaker { Speaker }
+import ../helpers { FakeSpeaker, open_on_day }
+
+with test_tabs, Speaker = FakeSpeaker {}
+
+test "a whole day can be played from the keyboard" {
+  tab = open_on_day(1)
+  for key in ["2", "k", "f", "a", "s", "l", "escape", "e"] { tab.press(key) }
+  wait(1s)
+  tab.click("Recordings")
+  expect tab.is_visible("Bramble on day 1")
+  expect tab.has_text(
+    css(".story"),
+    "You listened, knocked, fed it, added a box, shaded it and looked inside.",
+  )
+}
+
+test "keys do nothing to a hive from another screen, or from inside a menu" {
+  tab = open_on_day(1)
+  tab.press("1")
+  before = tab.stored(:local, "diary")
+  tab.click(each("Field guide", "Season"))
+  for key in ["s", "f", "e"] { tab.press(key) }
+  wait(1s)
+  expect tab.stored(:local, "diary") == before
+}
