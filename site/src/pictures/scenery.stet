@@ -51,7 +51,7 @@ pub view Scenery(today: Weather) {
 view Cloud(index: Int) {
   (x, y) = strewn(index + 2)
 
-  <g transform="translate({150.0 + x * 520.0 - F64(index % 2) * 40.0} {60.0 + y * 120.0})">
+  <g transform="translate({250.0 + x * 430.0 - F64(index % 2) * 40.0} {60.0 + y * 120.0})">
     <path
       class="cloud"
       style.animation-delay="{-7 * index}s"

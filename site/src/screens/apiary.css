@@ -2,6 +2,9 @@
 
 .beside { display: grid }
 
+/* On a phone, the almanac comes straight after the orchard, so a quiet day needs no scrolling. */
+.beside:has(+ .almanac) { order: 1 }
+
 @media (min-width: 60rem) {
   .apiary { grid-template: auto 1fr / minmax(0, 1fr) 27.5rem }
   .beside { grid-area: 1 / 2 / span 2 }

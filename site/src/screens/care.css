@@ -3,6 +3,7 @@
 .deed {
   display: grid;
   grid-template-columns: auto 1fr;
+  align-content: center;
   gap: 0.1rem 0.6rem;
   height: auto;
   padding: 0.55rem 0.7rem;

@@ -31,3 +31,6 @@
 @media (min-width: 72rem) {
   .guide { grid-template-columns: 1fr 27.5rem }
 }
+
+/* At this size, a note needs an outline to be seen. */
+.entry :global(.notes) { stroke: var(--tint); stroke-width: 1.5 }

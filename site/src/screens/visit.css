@@ -8,3 +8,7 @@ dl { width: 100%; margin: 0 }
 dl div { display: flex; justify-content: space-between; gap: 1rem; padding: 0.6rem 0; border-top: 1px solid var(--border) }
 dt { color: var(--tint); font: italic 1.1rem var(--font-heading); text-align: start }
 dd { margin: 0; text-align: end }
+
+@media (max-width: 60rem) {
+  .visit .ear { --disc-size: 14rem }
+}
