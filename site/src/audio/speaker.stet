@@ -47,6 +47,13 @@ fn connect() -> Output? {
   @output
 }
 
+// A phone suspends the sound after a call or a locked screen.
+action wake(context: AudioContext) {
+  restart if running
+
+  await context.resume()
+}
+
 fn source_of(context: AudioContext, clip: Clip) -> AudioBufferSourceNode {
   samples = match clip {
     :hum(notes) => synth.hum(notes)
@@ -61,6 +68,7 @@ fn source_of(context: AudioContext, clip: Clip) -> AudioBufferSourceNode {
 fn start_clip(clip: Clip) -> Int {
   @last_id += 1
   Output { context, volume } = connect() else return @last_id
+  if context.state != :running { wake(context) }
   source = source_of(context, clip)
 
   // A hum fades in, but a knock has to land sharply.

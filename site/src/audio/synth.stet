@@ -93,9 +93,9 @@ fn add_layer(edit mix: List<F64>, layer: Layer, notes: [Note]) {
   }
 }
 
-// Rounds off the peaks, so that the loudest colony can't clip.
+// Lifts a quiet hum and rounds off the peaks, so that the loudest colony can't clip.
 fn limited(mix: [F64]) -> List<F32> {
-  mix.map(sample => F32(sample / (1.0 + sample * sample).sqrt()))
+  mix.map(sample => F32(sample / (0.4 + sample * sample).sqrt()))
 }
 
 // One turn of a colony's hum, to be played as a loop.

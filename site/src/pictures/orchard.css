@@ -14,7 +14,7 @@ svg { display: block; width: 100% }
 .stripes { fill: #d0644c }
 .syrup { fill: #f5b83d; stroke: #fffaf0; stroke-width: 2 }
 
-.forager { offset-path: path("M0 0C-30 -40 30 -90 -6 -190"); offset-rotate: auto 90deg; offset-distance: 45% }
+.forager { transform: translateY(-70px) }
 .wings { fill: #fff; opacity: 0.8 }
 .body { fill: #f0b21f; stroke: #33230f; stroke-width: 1.2 }
 
@@ -22,10 +22,11 @@ svg { display: block; width: 100% }
 .swarm circle { fill: #e5a92c }
 
 @media (prefers-reduced-motion: no-preference) {
-  .forager { animation: fly 3.4s ease-in infinite alternate }
+  .forager { animation: fly 3.4s linear infinite alternate }
 }
 @keyframes fly {
-  from { offset-distance: 0% }
-  80% { opacity: 1 }
-  to { offset-distance: 100%; opacity: 0 }
+  from { transform: none }
+  35% { transform: translate(-10px, -45px) }
+  70% { transform: translate(10px, -110px); opacity: 1 }
+  to { transform: translate(-6px, -190px); opacity: 0 }
 }

@@ -29,7 +29,7 @@ pub view Turntable(heard: Sound, aid: Aid, is_tinted: Bool = false, is_paused: B
 
   <figure class="turntable">
     <div class="platter">
-      <Disc heard={if aid == :ears { none } else { heard }} is_tinted={is_tinted}/>
+      <Disc heard={if aid == :ears { none } else { copy heard }} is_tinted={is_tinted}/>
       if not is_paused {
         <div class="needle" key={@starts} style.animation-duration="{score.loop_seconds}s"></div>
       }
