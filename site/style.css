@@ -12,6 +12,7 @@
   --hollow: #120d08;
 }
 
+html { scrollbar-gutter: stable }
 html, body { background: #18120c }
 
 h1, h2, h3 { margin: 0; color: var(--wax); font-family: var(--font-heading); font-weight: 600; letter-spacing: 0 }

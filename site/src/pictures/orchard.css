@@ -18,7 +18,7 @@ svg { display: block; width: 100% }
 .wings { fill: #fff; opacity: 0.8 }
 .body { fill: #f0b21f; stroke: #33230f; stroke-width: 1.2 }
 
-.swarm path { fill: #3d2910 }
+.cluster { fill: #3d2910 }
 .swarm circle { fill: #e5a92c }
 
 @media (prefers-reduced-motion: no-preference) {

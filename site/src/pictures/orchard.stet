@@ -90,8 +90,9 @@ view Feeder() {
 
 // Yesterday's swarm hangs in the lime tree for a day, out of reach.
 view Swarm() {
-  <g class="swarm" transform="translate(650 222)">
-    <path d="M-26 0q26-16 52 0q2 40-26 66q-28-26-26-66Z"/>
+  <g class="swarm" transform="translate(716 128)">
+    <path class="pole" d="M-56-12q50 12 104-4" fill="none"/>
+    <path class="cluster" d="M-26 0q26-16 52 0q2 40-26 66q-28-26-26-66Z"/>
     for index in 0..90 {
       (x, y) = strewn(index)
       <circle cx={(x - 0.5) * (76.0 - 52.0 * y)} cy={y * 74.0 - 6.0} r="1.5"/>

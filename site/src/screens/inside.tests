@@ -27,7 +27,10 @@ test "cutting out the queen cells stops the piping and the swarm" {
   tab = open_on_day(10)
   tab.click("Listen to Bramble")
   tab.click("Look inside")
-  expect tab.has_text(role(:dialog), "This morning the colony was crowded and about to swarm.")
+  expect tab.has_text(
+    role(:dialog),
+    "This morning the colony was warm, crowded and about to swarm.",
+  )
   expect tab.count(css(".queen-cell.piping")) == 2
   tab.press("escape")
 

@@ -74,26 +74,7 @@ pub view Recordings() {
           <ReplayedKnock label="Your knock" roar={roar} key="{@name.name} {@day}"/>
         }
       </section>
-      <section class="panel truth" aria-label="The truth">
-        <hgroup>
-          <h2>
-            if is_known {
-              "It was {truth.diagnosis(recording.morning)}"
-            } else {
-              "The truth is sealed"
-            }
-          </h2>
-          weather = recording.morning.weather
-          <p class="story">
-            "{weather.sky.label}, {weather.air}°C. {story.of_day(game.now, @name, @day)}"
-          </p>
-        </hgroup>
-        if is_known {
-          <Revealed bees={recording.morning} singled_out={edit @singled_out}/>
-        } else {
-          <Sealed/>
-        }
-      </section>
+      <Truth name={@name} day={@day} bees={recording.morning} singled_out={edit @singled_out}/>
     </div>
   } else {
     <section class="panel notice">
@@ -104,6 +85,22 @@ pub view Recordings() {
       </p>
     </section>
   }
+}
+
+view Truth(name: Name, day: Size, bees: Colony, edit singled_out: Layer?) {
+  live is_known = game.now.is_truth_known(day, name)
+
+  <section class="panel" aria-label="The truth">
+    <hgroup>
+      <h2>
+        if @is_known { "It was {truth.diagnosis(bees)}" } else { "The truth is sealed" }
+      </h2>
+      <p class="story">
+        "{bees.weather.sky.label}, {bees.weather.air}°C. {story.of_day(game.now, name, day)}"
+      </p>
+    </hgroup>
+    if @is_known { <Revealed bees={bees} singled_out={edit @singled_out}/> } else { <Sealed/> }
+  </section>
 }
 
 view Revealed(bees: Colony, edit singled_out: Layer?) {

@@ -38,7 +38,7 @@ test "until the harvest, the truth is shown only where the keeper looked" {
   expect tab.is_visible("The truth is sealed") and tab.count(css(".comb, .tinted")) == 0
   expect tab.count(css(".bar.sealed")) == 5
   tab.click("Clover, day 2")
-  expect tab.is_visible("It was content") and tab.count(css(".comb, .tinted")) == 2
+  expect tab.is_visible("It was cold") and tab.count(css(".comb, .tinted")) == 2
 }
 
 test "after the harvest, every recording has its truth" {
@@ -53,7 +53,7 @@ test "after the harvest, every recording has its truth" {
   // A full bar is 280 workers.
   expect (tab.attribute(css(".take[aria-pressed=true] .begging"), "style") else "").contains("3.2%")
   tab.click("Bramble, day 10")
-  expect tab.is_visible("It was crowded and about to swarm")
+  expect tab.is_visible("It was warm, crowded and about to swarm")
   expect tab.texts(css(".story")) == ["Sunny, 25°C. You didn't visit. It swarmed that evening."]
   expect tab.count(css(".take[aria-pressed=true] .swarmed")) == 1
 }
@@ -81,4 +81,14 @@ test "playing day by day stops at the last recording, and starts over from there
   expect tab.is_visible("Alder on day 3")
   tab.click("Play day by day")
   expect tab.is_visible("Alder on day 1")
+}
+
+test "starting over while a recording plays leaves nothing playing" {
+  tab = open_on_day(9)
+  tab.click("Recordings")
+  tab.click("Clover, day 7")
+  tab.click("Season")
+  tab.click("Start a new season")
+  tab.click("Start again")
+  expect tab.is_visible("No recordings yet") and playing().is_empty()
 }

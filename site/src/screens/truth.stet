@@ -7,8 +7,15 @@ pub fn diagnosis(bees: Colony) -> Text {
   if not bees.is_alive() { return "dead" }
   var troubles = List<Text>()
   if bees.is_hungry() { troubles.push("hungry") }
-  if bees.is_hot() { troubles.push("too hot") }
-  if bees.is_crowded() { troubles.push("crowded") }
+  if bees.count(:warming) > 0 { troubles.push("cold") }
+  if bees.count(:fanning) > 0 {
+    troubles.push(if bees.is_hot() { "too hot" } else { "warm" })
+  }
+
+  if bees.count(:idling) > 0 {
+    troubles.push(if bees.is_crowded() { "crowded" } else { "filling up" })
+  }
+
   if bees.cell_age > 0 {
     troubles.push(if bees.piping_queens() > 0 { "about to swarm" } else { "rearing queens" })
   }
