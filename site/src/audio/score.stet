@@ -46,7 +46,17 @@ pub fn all_notes(heard: Sound) -> List<Note> {
     result.count(note => note.layer == layer) == heard.voices(layer)
   }
 
-  Layer.all.flat_map(layer => notes(heard, layer))
+  var written = List<Note>()
+  for done, next in Layer.all {
+    invariant every layer: Layer {
+      written.count(note => note.layer == layer)
+        == if Int(layer) < done { heard.voices(layer) } else { 0 }
+    }
+
+    written.append(notes(heard, next))
+  }
+
+  written
 }
 
 // A number from 0 to 1 that differs from note to note, so that they don't keep step like a clock.

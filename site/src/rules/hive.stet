@@ -45,7 +45,7 @@ pub fn Hive.new(take bees: Colony) -> Hive {
 }
 
 pub fn Hive.receive(edit self, care: Care) {
-  claim identical(@recordings, old @recordings)
+  claim identical(self, Hive { ..old self, bees: @bees })
 
   @bees.receive(care)
 }
@@ -56,19 +56,15 @@ pub fn Hive.pass_night(edit self, tomorrow: Weather) {
   claim identical(@recordings[..old @recordings.size], (old @recordings)[..])
   claim identical(@recordings[old @recordings.size].morning, old @this_morning)
 
+  // What will be recorded tomorrow is what the keeper finds when she wakes.
+  claim identical(@this_morning, @bees)
+
   // Opening a hive costs the whole day's foraging.
   claim if old @bees.was_opened { @recordings[old @recordings.size].outcome.gathered == 0 }
 
   outcome = night.pass(edit @bees, @this_morning, tomorrow)
   @recordings.push(Recording { morning: @this_morning, outcome })
   @this_morning = @bees
-}
-
-// The colony on the morning of a day so far, counting from 0.
-pub fn Hive.morning_of(self, day: Size) -> Colony {
-  require day <= @recordings.size
-
-  if day == @recordings.size { @this_morning } else { @recordings[day].morning }
 }
 
 pub fn Hive.swarms(self) -> Size { @recordings.count(day => day.outcome.has_swarmed) }

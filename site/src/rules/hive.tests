@@ -42,7 +42,7 @@ test "cutting the cells out stops a swarm on its last day, but a crowded colony 
 test "a recording is of the morning, before the keeper did anything" {
   var hive = Hive(Example.hungry.colony())
   hive.receive(:feed)
-  expect hive.morning_of(0).is_hungry()
+  expect hive.this_morning.is_hungry()
   wait_nights(edit hive, 1)
-  expect hive.morning_of(0).is_hungry() and not hive.morning_of(1).is_hungry()
+  expect hive.recordings[0].morning.is_hungry() and not hive.this_morning.is_hungry()
 }

@@ -28,6 +28,19 @@ test "whatever the keeper does, the supplies add up and there's one parasol" (
   expect season.hives.all(kept => kept.recordings.size == 24 and kept.bees.stores >= 0)
 }
 
+// This goes by the head count, in case bees could vanish without its being called a swarm.
+test "bees never go missing without a warning" (seed: u32, days: List<List<Move>>) {
+  for kept in after(spread_over_a_season(days), seed: seed).hives {
+    for day in 1..season_days {
+      (before, since) = (kept.recordings[day - 1].morning, kept.recordings[day].morning)
+      heard = Sound.of(before)
+      oldest = before.workers.count(worker => worker.age == colony.lifespan - 1)
+      are_missing = since.workers.size < before.workers.size - oldest
+      expect not are_missing or heard.voices(:begging) > 0 or heard.voices(:piping) > 0
+    }
+  }
+}
+
 test "a deed that's done twice in a day counts once" {
   move = Move.tend(:alder, each(Deed.feed, Deed.add_box, Deed.knock, Deed.open))
   expect after([move, move]) == after([move])
