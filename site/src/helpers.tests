@@ -11,9 +11,11 @@ import ./rules/season { Diary, Move, Name }
 pub const seed: u32 = 5
 
 // Opens the page on the morning of a day, counting from 1, with nothing done so far.
-pub fn open_on_day(day: Int) -> BrowserTab {
+pub fn open_on_day(day: Int) -> BrowserTab { open_after(List.filled(day - 1, Move.end_day)) }
+
+pub fn open_after(moves: [Move]) -> BrowserTab {
   tab = open_blank_tab()
-  tab.store(:local, "diary", json.encode(Diary { seed, moves: List.filled(day - 1, Move.end_day) }))
+  tab.store(:local, "diary", json.encode(Diary { seed, moves }))
   tab.visit("/")
   tab
 }

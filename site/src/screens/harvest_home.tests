@@ -1,7 +1,8 @@
 import test_tabs { css, role }
 
 import ../audio/speaker { Speaker }
-import ../helpers { FakeSpeaker, end_day, open_on_day, playing }
+import ../helpers { FakeSpeaker, end_day, open_after, open_on_day, playing }
+import ../rules/season { Move }
 
 with test_tabs, Speaker = FakeSpeaker {}
 
@@ -61,4 +62,10 @@ test "another season has other bees" {
   expect tab.stored(:local, "diary") is some(diary)
     and diary.contains(`"seed":`)
     and not diary.contains(`"seed":5,`)
+}
+
+test "the verdict tells starving from swarming" {
+  roomy: List<Move> = [:tend(:bramble, :add_box), :tend(:clover, :add_box), :end_day]
+  tab = open_after(roomy + roomy + List.filled(22, Move.end_day))
+  expect tab.has_text(css(".verdict"), "Nobody swarmed, but some bees starved.")
 }

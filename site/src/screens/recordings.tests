@@ -1,7 +1,7 @@
 import test_tabs { css, wait }
 
 import ../audio/speaker { Speaker }
-import ../helpers { FakeSpeaker, end_day, open_on_day, playing }
+import ../helpers { FakeSpeaker, colony_on_day, end_day, open_on_day, playing }
 
 with test_tabs, Speaker = FakeSpeaker {}
 
@@ -91,4 +91,27 @@ test "starting over while a recording plays leaves nothing playing" {
   tab.click("Start a new season")
   tab.click("Start again")
   expect tab.is_visible("No recordings yet") and playing().is_empty()
+}
+
+test "the news and the recording agree on how many bees starved" {
+  bees = colony_on_day(5, :alder)
+  gathered = (bees.count(:foraging) + 2 * bees.count(:dancing)) * bees.weather.nectar()
+  starved = (bees.workers.size - bees.stores - gathered) / 2
+  tab = open_on_day(6)
+  expect tab.texts(css(".news .danger")) == ["You find {starved} starved bees under Alder."]
+  tab.click("Recordings")
+  tab.click("Alder, day 5")
+  expect tab.has_text(css(".story"), " {starved} bees starved that night.")
+  expect tab.count(css(".starved")) == 1 and tab.count(css("[aria-pressed=true] .starved")) == 1
+}
+
+test "a knock and a mark belong to their own day and hive" {
+  tab = open_on_day(2)
+  for step in ["Listen to Clover", "Knock once", "Feed", "Shade"] { tab.click(step) }
+  end_day(tab)
+  tab.click("Recordings")
+  expect tab.is_visible("Clover on day 1") and not tab.is_visible("Your knock")
+  tab.click("Clover, day 2")
+  expect tab.is_visible("Your knock")
+  expect tab.count(css(".mark")) == 2 and tab.count(css("[aria-pressed=true] .mark")) == 2
 }
