@@ -54,7 +54,10 @@ pub fn Colony.is_crowded(self) -> Bool { @count(:idling) >= crowd }
 pub fn Colony.is_hungry(self) -> Bool { @stores < 2 * @workers.size }
 pub fn Colony.is_hot(self) -> Bool { @temperature() > ideal_temperature }
 
-pub fn Colony.piping_queens(self) -> Size { max(@cell_age - piping_age + 1, 0) }
+// A young queen doesn't outlive the workers who feed her.
+pub fn Colony.piping_queens(self) -> Size {
+  if @is_alive() { max(@cell_age - piping_age + 1, 0) } else { 0 }
+}
 
 pub fn Colony.days_of_food(self) -> Int {
   if @is_alive() { @stores / @workers.size } else { 0 }

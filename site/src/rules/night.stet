@@ -9,19 +9,23 @@ const fewest_workers = 30
 pub data Outcome { gathered: Int, starved: Size, has_swarmed: Bool }
 
 pub fn pass(edit bees: Colony, morning: Colony, tomorrow: Weather) -> Outcome {
-  claim result.has_swarmed == (old bees.cell_age == colony.swarming_age)
-  claim bees.cell_age == next_cell_age(morning, old bees)
+  spec survivors = old bees.workers.size - result.starved
+
+  claim result.has_swarmed == (old bees.cell_age == colony.swarming_age and survivors > 0)
+  claim bees.cell_age == if bees.is_alive() { next_cell_age(morning, old bees) } else { 0 }
   claim not bees.was_opened
   claim if old bees.count(:foraging) == 0 and old bees.count(:dancing) == 0 { result.gathered == 0 }
 
   gathered = gathering(bees)
-  has_swarmed = bees.cell_age == colony.swarming_age
+  are_cells_ripe = bees.cell_age == colony.swarming_age
   eggs = eggs_hatched(bees)
   bees.cell_age = next_cell_age(morning, bees)
   bees.stores += gathered
   starved = eat(edit bees)
+  has_swarmed = are_cells_ripe and bees.is_alive()
   if has_swarmed { swarm(edit bees) }
   if bees.is_alive() { grow_older(edit bees.workers, eggs) }
+  if not bees.is_alive() { bees.cell_age = 0 }
   bees.weather = tomorrow
   bees.was_opened = false
   bees.set_to_work()

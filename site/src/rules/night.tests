@@ -42,3 +42,9 @@ test "a swarm takes the older half of the workers" {
   expect outcome.has_swarmed
   expect (bees.workers.size, bees.eggs_per_day, bees.cell_age) == (60 + 10, 6, 0)
 }
+
+test "a colony that starves with ripe queen cells loses them, and doesn't swarm" {
+  last_few = Example.hungry.colony(size: 32)
+  (bees, outcome) = overnight(Colony { ..last_few, weather: downpour, cell_age: each(3, 4) })
+  expect not bees.is_alive() and bees.cell_age == 0 and not outcome.has_swarmed
+}

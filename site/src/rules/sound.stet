@@ -67,7 +67,14 @@ pub proof fn layers_are_honest(bees: Colony) {
   claim (heard.voices(:begging) > 0) == any bee in bees.workers { bee.job == :begging }
   claim (heard.voices(:fanning) > 0) == any bee in bees.workers { bee.job == :fanning }
   claim (heard.voices(:rearing) > 0) == any bee in bees.workers { bee.job == :rearing }
-  claim (heard.voices(:piping) > 0) == (bees.cell_age >= 3)
+  claim (heard.voices(:piping) > 0) == (bees.cell_age >= 3 and bees.workers.size > 0)
+}
+
+// A hive with no living bee makes no sound, whatever has been left in it.
+pub proof fn the_dead_are_silent(bees: Colony) {
+  require bees.workers.size == 0
+  claim every layer: Layer { Sound.of(bees).voices(layer) == 0 }
+  claim Roar.of(bees).voices == 0
 }
 
 // The guards' answer to a knock.

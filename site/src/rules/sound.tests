@@ -17,8 +17,8 @@ test "hunger, heat and swarming each add layers of their own" {
 
 expect layers_heard(sound_of(:hungry).only(:begging)) == "8 begging"
 
-test "an empty hive is silent, even when it's knocked" {
-  empty = Example.content.colony(size: 0)
+test "an empty hive is silent, even when it's knocked or has ripe queen cells" {
+  empty = each(Example.all).colony(size: 0)
   expect layers_heard(Sound.of(empty)) == "" and Roar.of(empty).voices == 0
 }
 
