@@ -32,8 +32,10 @@ spec fn warned_on(recordings: [Recording], day: Int) -> Bool {
   0 <= day < recordings.size and is_warning(recordings[day].morning)
 }
 
+// These are README.md's numbers for "audible". They're written out, so that no change to the code
+// can weaken the claims above.
 spec fn is_warning(bees: Colony) -> Bool {
-  Sound.of(bees).tells_of_crowding() and Sound.of(bees).tells_of_rearing()
+  Sound.of(bees).voices(:idling) >= 8 and Sound.of(bees).voices(:rearing) >= 5
 }
 
 // A hive starts closed, and with no queen cells.

@@ -56,6 +56,13 @@ pub fn Sound.only(self, kept: Layer) -> Sound {
 pub fn Sound.tells_of_crowding(self) -> Bool { @voices(:idling) >= 8 }
 pub fn Sound.tells_of_rearing(self) -> Bool { @voices(:rearing) >= 5 }
 
+// Eight voices of growl take 22 idle workers, and five of ticking take 9 rearers. Those are the
+// numbers that the synthesizer's tests pick out of a noisy hum.
+pub proof fn a_warning_takes_many_bees(bees: Colony) {
+  claim Sound.of(bees).tells_of_crowding() == (bees.workers.count(bee => bee.job == :idling) >= 22)
+  claim Sound.of(bees).tells_of_rearing() == (bees.workers.count(bee => bee.job == :rearing) >= 9)
+}
+
 // A layer sounds exactly when some bee is doing its job.
 pub proof fn layers_are_honest(bees: Colony) {
   spec heard = Sound.of(bees)
