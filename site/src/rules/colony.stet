@@ -49,6 +49,9 @@ pub fn mixed_workers(size: Size) -> List<Worker> {
 
 pub fn Colony.count(self, job: Job) -> Size { jobs.head_count(@workers, job) }
 
+// The workers who aren't due to die of old age tonight.
+pub spec fn young(workers: [Worker]) -> Int { jobs.ages(workers).count(age => age + 1 < lifespan) }
+
 pub fn Colony.is_alive(self) -> Bool { not @workers.is_empty() }
 pub fn Colony.is_crowded(self) -> Bool { @count(:idling) >= crowd }
 pub fn Colony.is_hungry(self) -> Bool { @stores < 2 * @workers.size }
@@ -105,6 +108,7 @@ fn Colony.needs(self) -> List<Need> {
 pub fn Colony.set_to_work(edit self) {
   claim identical(self, Colony { ..old self, workers: @workers })
   claim @workers.size == old @workers.size
+  claim young(@workers) == old young(@workers)
   claim if @was_opened { @count(:foraging) == 0 and @count(:dancing) == 0 }
 
   needs = @needs()
@@ -117,6 +121,8 @@ pub type Care = feed | add_box | shade | unshade | open | cut_cells
 // The bees answer at once, so the keeper can hear whether it helped.
 pub fn Colony.receive(edit self, care: Care) {
   claim @workers.size == old @workers.size
+  claim young(@workers) == old young(@workers)
+  claim @stores >= old @stores
   claim @cell_age == if care == :cut_cells { 0 } else { old @cell_age }
   claim @was_opened == (care == :open or old @was_opened)
   claim if @was_opened { @count(:foraging) == 0 and @count(:dancing) == 0 }

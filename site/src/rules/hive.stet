@@ -26,7 +26,24 @@ pub type Hive {
   claim if @bees.cell_age >= 3 {
     warned_on(@recordings, @recordings.size - @bees.cell_age + 2)
   }
+  // Bees can't leave without its being recorded as a swarm, which would get round the warning.
+  claim every day in 1..@recordings.size {
+    accounts_for(@recordings[day - 1], @recordings[day].morning)
+  }
+  claim if @recordings.size > 0 {
+    accounts_for(@recordings[@recordings.size - 1], @this_morning)
+  }
+  // That holds because nothing that the keeper does takes away a bee or a meal.
+  claim @bees.workers.size == @this_morning.workers.size and @bees.stores >= @this_morning.stores
+  claim colony.young(@bees.workers) == colony.young(@this_morning.workers)
   claim if @bees.was_opened { @bees.count(:foraging) == 0 and @bees.count(:dancing) == 0 }
+
+// With no swarm, a colony shrinks only by old age, or by hunger on a day without a meal for each.
+spec fn accounts_for(day: Recording, next_morning: Colony) -> Bool {
+  staying = colony.young(day.morning.workers) - day.outcome.starved
+  (day.outcome.has_swarmed or next_morning.workers.size >= staying)
+    and (day.outcome.starved == 0 or day.morning.stores < day.morning.workers.size)
+}
 
 spec fn warned_on(recordings: [Recording], day: Int) -> Bool {
   0 <= day < recordings.size and is_warning(recordings[day].morning)

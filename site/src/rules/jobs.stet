@@ -14,12 +14,15 @@ pub type Job =
 // A worker has one field for her job, so she can't have two jobs or none.
 pub data Worker { age: Int, job: Job = :nursing }
 
+pub spec fn ages(workers: [Worker]) -> [Int] { workers.map(worker => worker.age) }
+
 // How many workers a job calls for.
 pub data Need { job: Job, workers: Int }
 
 // Meets the needs in order for as long as there are workers. Any who are left get the `spare` job.
 pub fn share_out(edit workers: List<Worker>, needs: [Need], spare: Job) {
   claim workers.size == old workers.size
+  claim ages(workers) == old ages(workers)
   claim every worker in workers {
     worker.job == spare or any need in needs { need.job == worker.job and need.workers > 0 }
   }

@@ -16,6 +16,10 @@ pub fn pass(edit bees: Colony, morning: Colony, tomorrow: Weather) -> Outcome {
   claim not bees.was_opened
   claim if old bees.count(:foraging) == 0 and old bees.count(:dancing) == 0 { result.gathered == 0 }
 
+  // Only a swarm, hunger or old age takes a worker, and nobody starves while there's a meal each.
+  claim result.has_swarmed or bees.workers.size >= old colony.young(bees.workers) - result.starved
+  claim result.starved == 0 or old bees.stores < old bees.workers.size
+
   gathered = gathering(bees)
   are_cells_ripe = bees.cell_age == colony.swarming_age
   eggs = eggs_hatched(bees)
@@ -57,6 +61,8 @@ pub fn next_cell_age(morning: Colony, evening: Colony) -> CellAge {
 
 // Returns how many workers starve, which is half of those who go without.
 fn eat(edit bees: Colony) -> Size {
+  claim colony.young(bees.workers) >= old colony.young(bees.workers) - result
+
   size = bees.workers.size
   unfed = (size - bees.stores).clamp(0, size)
   bees.stores = max(bees.stores - size, 0)
@@ -74,6 +80,8 @@ fn swarm(edit bees: Colony) {
 }
 
 fn grow_older(edit workers: List<Worker>, hatched: Size) {
+  claim workers.size == old colony.young(workers) + hatched
+
   for edit worker in workers { worker.age += 1 }
   workers.retain(worker => worker.age < colony.lifespan)
   workers = List.filled(hatched, Worker { age: 0 }) + workers
