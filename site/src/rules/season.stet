@@ -7,6 +7,8 @@ import ./hive { Hive }
 import ./sound { Roar }
 import ./weather { Weather, season_days }
 
+part listening
+
 pub const jars_of_syrup = 3
 pub const spare_boxes = 4
 
@@ -108,6 +110,13 @@ pub fn Season.play(edit self, move: Move) {
 }
 
 fn Season.tend(edit self, name: Name, deed: Deed) {
+  // The notes gain just this deed, at this hive, today.
+  claim every day: Day, noted: Name, done: Deed {
+    @visit(day, noted).deeds.has(done)
+      == (old @visit(day, noted).deeds.has(done)
+        or (day == @day and noted == name and done == deed))
+  }
+
   edit visit = @visits.get_or_insert((@day, name), Visit {})
   if not visit.deeds.has(deed) { visit.deeds.push(deed) }
   at = Int(name)
@@ -122,18 +131,26 @@ fn Season.tend(edit self, name: Name, deed: Deed) {
       @boxes_left -= 1
       @hives[at].receive(:add_box)
     }
-    :shade => for i in 0..3 {
-      @hives[i].receive(if i == at { :shade } else { :unshade })
-    }
+    :shade => move_parasol(edit @hives, at)
     :open => @hives[at].receive(:open)
     :cut_cells => @hives[at].receive(:cut_cells)
+  }
+}
+
+fn move_parasol(edit hives: [Hive; 3], to: Int) {
+  for i in 0..3 {
+    hives[i].receive(if i == to { :shade } else { :unshade })
   }
 }
 
 fn Season.end_day(edit self) {
   @day += 1
   tomorrow = @weather()
-  for edit kept in @hives { kept.pass_night(tomorrow) }
+  pass_night(edit @hives, tomorrow)
+}
+
+fn pass_night(edit hives: [Hive; 3], tomorrow: Weather) {
+  for edit kept in hives { kept.pass_night(tomorrow) }
 }
 
 // All that has to be saved, since the same moves always lead to the same season.
