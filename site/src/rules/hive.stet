@@ -57,6 +57,8 @@ spec fn is_warning(bees: Colony) -> Bool {
 
 // A hive starts closed, and with no queen cells.
 pub fn Hive.new(take bees: Colony) -> Hive {
+  claim result.recordings.is_empty() and identical(result.this_morning, result.bees)
+
   bees.cell_age = 0
   bees.was_opened = false
   bees.set_to_work()
@@ -65,6 +67,7 @@ pub fn Hive.new(take bees: Colony) -> Hive {
 
 pub fn Hive.receive(edit self, care: Care) {
   claim identical(self, Hive { ..old self, bees: @bees })
+  claim @bees.was_opened == (care == :open or old @bees.was_opened)
 
   @bees.receive(care)
 }

@@ -47,6 +47,8 @@ pub type Season {
   // The keeper's notes are kept apart from the hives, which never see them.
   visits: Map<(Int, Name), Visit> = Map(),
 }
+  // Each hive has one recording for each day that has ended, so a day's number finds its recording.
+  claim every kept in @hives { kept.recordings.size == @day }
 
 // Each season has one prolific queen, one light larder and one sun trap, and they may fall to any
 // of the hives.
@@ -69,7 +71,8 @@ pub fn Season.new(seed: u32) -> Season {
 
 pub fn Season.hive(self, name: Name) -> read Hive { @hives[Int(name)] }
 pub fn Season.is_over(self) -> Bool { @day == season_days }
-pub fn Season.weather(self) -> Weather { @forecast[min(@day, season_days - 1)] }
+pub fn Season.weather(self) -> Weather { @weather_on(@day) }
+fn Season.weather_on(self, day: Day) -> Weather { @forecast[min(day, season_days - 1)] }
 pub fn Season.visit(self, day: Int, name: Name) -> Visit { @visits.get((day, name)) else Visit {} }
 
 // Until the harvest, the keeper knows a colony's past only for the days when she looked inside.
@@ -103,10 +106,40 @@ pub fn Season.play(edit self, move: Move) {
     identical(self, Season { ..old self, visits: @visits })
   }
 
+  // A knock is answered by that hive's own guards.
+  claim if move is :tend(name, :knock) and old @refusal(name, :knock) is none {
+    @visit(@day, name).roar == Roar.of(@hive(name).bees)
+  }
+
+  // A hive is opened by a look inside it, and by nothing else.
+  claim if move is :tend(name, deed) {
+    every other: Name {
+      @hive(other).bees.was_opened
+        == (old @hive(other).bees.was_opened
+          or (other == name and deed == :open and old @refusal(name, deed) is none))
+    }
+  }
+
+  // Only the parasol, which has to come from somewhere, touches the other hives.
+  claim if move is :tend(name, deed) and deed != :shade {
+    every other: Name { other == name or identical(@hive(other), old @hive(other)) }
+  }
+
+  // Nothing is recorded but each hive's own morning, when the day ends, and nothing is rewritten.
+  claim @day == old @day + if move == :end_day and not old @is_over() { 1 } else { 0 }
+  claim every name: Name {
+    identical(@hive(name).recordings[..old @day], (old @hive(name).recordings)[..])
+      and identical(morning_of(@hive(name), old @day), old @hive(name).this_morning)
+  }
+
   match move {
     :tend(name, deed) => if @refusal(name, deed) is none { @tend(name, deed) }
     :end_day => if not @is_over() { @end_day() }
   }
+}
+
+spec fn morning_of(kept: Hive, day: Day) -> Colony {
+  if day < kept.recordings.size { kept.recordings[day].morning } else { kept.this_morning }
 }
 
 fn Season.tend(edit self, name: Name, deed: Deed) {
@@ -144,8 +177,8 @@ fn move_parasol(edit hives: [Hive; 3], to: Int) {
 }
 
 fn Season.end_day(edit self) {
+  tomorrow = @weather_on(@day + 1)
   @day += 1
-  tomorrow = @weather()
   pass_night(edit @hives, tomorrow)
 }
 
