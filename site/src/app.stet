@@ -8,16 +8,36 @@ import ./audio/speaker { Speaker, WebSpeaker }
 import ./game
 import ./preferences
 import ./screens/apiary { Apiary }
+import ./screens/care
 import ./screens/ear_test { EarTest }
 import ./screens/field_guide { FieldGuide }
+import ./screens/inside
 import ./screens/keys { KeysHelp }
 import ./screens/recordings { Recordings }
 import ./screens/season_menu { SeasonMenu }
 
 with Speaker = WebSpeaker {}
 
-// A season is never thrown away without asking.
+// A season is never thrown away or cut short without asking.
 claim before game.start(_) { dialog.confirm returned true }
+claim before game.skip_to_harvest() { dialog.confirm returned true }
+
+// Listening never changes a hive. Only the controls that are there to change one can do so.
+claim never uses game.tend except [game.hear, care.CareButtons, inside.CutButton, keys.make_change]
+
+// Nor does anything else end the day. The scene only watches for dusk, and a new season stops it.
+claim never uses game.end_day except [apiary.Almanac, keys.make_change, apiary.Scene, game.start]
+
+// There's no way round those two to the diary.
+claim never uses game.play except [game.tend, game.end_day]
+
+claim never uses Storage.set except [
+  game.play,
+  game.start,
+  game.skip_to_harvest,
+  preferences.set_volume,
+  preferences.set_aid,
+]
 
 table Screen | label: Str {
   apiary     | "Apiary"

@@ -31,10 +31,17 @@ pub fn tend(name: Name, deed: Deed) -> Bool {
   true
 }
 
+// Any control may come this way, since it can't change a hive. app.stet limits the other ways.
+fn hear(name: Name, deed: Deed) -> Bool {
+  proved require deed is :listen | :knock
+
+  tend(name, deed)
+}
+
 pub fn listen(name: Name) {
   @keeper_at = name
   settle()
-  _ = tend(name, :listen)
+  _ = hear(name, :listen)
 }
 
 pub fn step_back() {
@@ -43,7 +50,7 @@ pub fn step_back() {
 }
 
 pub fn knock(name: Name) {
-  if tend(name, :knock) { @is_roaring = true }
+  if hear(name, :knock) { @is_roaring = true }
 }
 
 pub fn settle() { @is_roaring = false }

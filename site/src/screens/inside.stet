@@ -33,12 +33,14 @@ pub view Inside(name: Name) {
           "The queen cells are gone. A crowded colony will start new ones."
         }
       </p>
-      if game.now.refusal(name, :cut_cells) is none {
-        <button class="primary" on.click={_ = game.tend(name, :cut_cells)}>
-          <Icon name={icons.scissors}/>"Cut out the queen cells"
-        </button>
-      }
+      if game.now.refusal(name, :cut_cells) is none { <CutButton name={name}/> }
       <button autofocus on.click={game.close_hive()}>"Close the hive"</button>
     </footer>
   </dialog.Dialog>
+}
+
+view CutButton(name: Name) {
+  <button class="primary" on.click={_ = game.tend(name, :cut_cells)}>
+    <Icon name={icons.scissors}/>"Cut out the queen cells"
+  </button>
 }

@@ -7,18 +7,19 @@ import ../game
 import ../rules/season { Deed, Name }
 import ./care
 
-type Shortcut = listen(Name) | knock | give(Deed) | look_inside | end_day
+type Change = give(Deed) | look_inside | end_day
+type Shortcut = listen(Name) | knock | change(Change)
 
 const commands: List<Command<Shortcut>> = [
   Command { id: :listen(:alder), label: "Listen to Alder", keys: "1" },
   Command { id: :listen(:bramble), label: "Listen to Bramble", keys: "2" },
   Command { id: :listen(:clover), label: "Listen to Clover", keys: "3" },
   Command { id: :knock, label: "Knock once", keys: "k" },
-  Command { id: :give(:feed), label: "Feed", keys: "f" },
-  Command { id: :give(:add_box), label: "Add space", keys: "a" },
-  Command { id: :give(:shade), label: "Shade", keys: "s" },
-  Command { id: :look_inside, label: "Look inside", keys: "l" },
-  Command { id: :end_day, label: "End the day", keys: "e" },
+  Command { id: :change(:give(:feed)), label: "Feed", keys: "f" },
+  Command { id: :change(:give(:add_box)), label: "Add space", keys: "a" },
+  Command { id: :change(:give(:shade)), label: "Shade", keys: "s" },
+  Command { id: :change(:look_inside), label: "Look inside", keys: "l" },
+  Command { id: :change(:end_day), label: "End the day", keys: "e" },
 ]
 
 var listener = shortcuts.Listener()
@@ -29,6 +30,12 @@ pub fn press(key: KeyEvent) {
   match shortcut {
     :listen(name) => game.listen(name)
     :knock => game.knock(game.keeper_at else return)
+    :change(change) => make_change(change)
+  }
+}
+
+fn make_change(change: Change) {
+  match change {
     :give(deed) => care.give(game.keeper_at else return, deed)
     :look_inside => game.look_inside(game.keeper_at else return)
     :end_day => game.end_day()
