@@ -2,9 +2,11 @@
 import json
 import test_tabs { BrowserTab, open_blank_tab, wait }
 
+import ./audio/score
 import ./audio/speaker { Clip, Speaker }
 import ./rules/colony { Colony }
 import ./rules/season { Diary, Move, Name }
+import ./rules/sound { Sound }
 
 // Left alone in this season, Alder starts hungry and first starves on day 5. Bramble is crowded on
 // day 6, rears queens from day 7, pipes from day 9 and swarms on day 10.
@@ -29,6 +31,8 @@ pub fn end_day(tab: BrowserTab) {
 pub fn colony_on_day(day: Int, name: Name) -> Colony {
   Diary { seed, moves: List.filled(day - 1, Move.end_day) }.replay().hive(name).bees
 }
+
+pub fn hum_of(bees: Colony) -> Clip { :hum(score.all_notes(Sound.of(bees))) }
 
 pub data FakeSpeaker { started: Int = 0 }
 

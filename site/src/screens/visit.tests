@@ -1,14 +1,11 @@
 import test_tabs { css }
 
-import ../audio/score
 import ../audio/speaker { Clip, Speaker }
-import ../helpers { FakeSpeaker, colony_on_day, end_day, open_on_day, playing }
+import ../helpers { FakeSpeaker, colony_on_day, end_day, hum_of, open_on_day, playing }
 
 with test_tabs, Speaker = FakeSpeaker {}
 
-fn hum_on_day(day: Int, name: Name) -> Clip {
-  :hum(score.all_notes(Sound.of(colony_on_day(day, name))))
-}
+fn hum_on_day(day: Int, name: Name) -> Clip { hum_of(colony_on_day(day, name)) }
 
 test "the page plays just the hive that the keeper's ear is against" {
   tab = open_on_day(9)
