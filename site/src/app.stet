@@ -39,6 +39,9 @@ claim never uses Storage.set except [
   preferences.set_aid,
 ]
 
+// Every clip is started by the one function that also stops it, so none outlasts its screen.
+claim never uses Speaker.start except [speaker.play]
+
 table Screen | label: Str {
   apiary     | "Apiary"
   recordings | "Recordings"

@@ -1,7 +1,8 @@
-import test_tabs { css, wait }
+import test_tabs { BrowserTab, css, wait }
 
 import ../audio/speaker { Speaker }
-import ../helpers { FakeSpeaker, colony_on_day, end_day, open_on_day, playing }
+import ../helpers { FakeSpeaker, colony_on_day, end_day, hum_of, open_after, open_on_day, playing }
+import ../rules/jobs { Job }
 
 with test_tabs, Speaker = FakeSpeaker {}
 
@@ -26,6 +27,74 @@ test "a recording plays just what the keeper heard, with her knock" {
   wait(5s)
   tab.click("Pause")
   expect playing().is_empty()
+}
+
+fn expect_to_play(tab: BrowserTab, bees: Colony) {
+  expect playing() == [hum_of(bees)]
+  expect Layer.all.map(layer => tab.count(css(".disc .{layer.name} path")))
+    == Layer.all.map(layer => Int(Sound.of(bees).voices(layer)))
+}
+
+test "every recording plays and traces its own hive's own morning" {
+  set_time_limit(120s)
+  name = each(Name.all)
+  tab = open_on_day(24)
+  tab.click("Recordings")
+  for day in 1..=23 {
+    tab.click("{name.label}, day {day}")
+    expect tab.is_visible("{name.label} on day {day}")
+    expect_to_play(tab, colony_on_day(day, name))
+  }
+}
+
+test "the truth beside a recording is of the bees who made it" {
+  set_time_limit(120s)
+  tab = open_on_day(25)
+  tab.click("Recordings")
+  for (name, day) in [(Name.bramble, 10), (Name.bramble, 11), (Name.clover, 11), (Name.alder, 24)] {
+    bees = colony_on_day(day, name)
+    tab.click("{name.label}, day {day}")
+    expect_to_play(tab, bees)
+    expect tab.texts(css(".vitals dd"))[0] == "{bees.workers.size}"
+    for job in Job.all {
+      expect tab.count(css(".comb .bee.{job.name}")) == bees.count(job)
+      expect tab.count(css(".take[aria-pressed=true] .{job.name}")) == min(bees.count(job), 1)
+    }
+
+    // This is left on, to see that the next recording is played whole.
+    tab.click("Nurses: {bees.count(:nursing)}")
+    expect_to_play(tab, Colony {
+      ..bees,
+      workers: bees.workers.filter(bee => bee.job == :nursing),
+      cell_age: 0,
+    })
+  }
+}
+
+test "each recording has the roar of its own knock" {
+  tab = open_after([
+    :tend(:alder, :knock), :end_day, :tend(:alder, :feed), :tend(:alder, :knock), :end_day,
+  ])
+  tab.click("Recordings")
+
+  // Alder has one day's food at the first knock, and five at the second.
+  for (day, seconds) in [(1, 4.2), (2, 1.0)] {
+    tab.click("Alder, day {day}")
+    morning = hum_of(colony_on_day(day, :alder))
+    expect playing() == [morning]
+    tab.click("Your knock")
+    expect playing() == [morning, :knock(7, seconds)]
+  }
+}
+
+test "playing day by day moves the sound on too" {
+  tab = open_on_day(12)
+  for label in ["Recordings", "Bramble, day 7", "Play day by day"] { tab.click(label) }
+  wait(1s)
+  for day in 7..=11 {
+    expect_to_play(tab, colony_on_day(day, :bramble))
+    wait(3s)
+  }
 }
 
 test "until the harvest, the truth is shown only where the keeper looked" {
