@@ -33,7 +33,31 @@ fn joined_by(take bees: Colony, count: Size, job: Job) -> Colony {
 }
 
 test "an empty hive makes no sound at all" {
-  expect hum_of(Example.content.colony(size: 0)).all(sample => sample == 0.0)
+  expect hum_of(each(Example.all).colony(size: 0)).all(sample => sample == 0.0)
+}
+
+// Where each layer belongs, in hertz. These are written out, so that a slip in the score is
+// noticed.
+const registers = [74.0, 131.0, 196.0, 280.0, 392.0, 570.0, 950.0, 1750.0, 3000.0]
+
+test "one voice of any layer can be heard, and is loudest in its own register" {
+  layer = each(Layer.all)
+  samples = hum([Note { layer, voice: 0, voices: 1 }])
+  expect power(samples).sqrt() > 0.005
+  expect registers.max_by(pitch => power_near(samples, pitch)) == registers[Int(layer)]
+}
+
+test "every note of the score is in the samples" {
+  notes = score.all_notes(Sound.of(Example.swarming.colony()))
+  left_out = each(notes)
+  expect hum(notes.filter(note => note != left_out)) != hum(notes)
+}
+
+test "the first queen to pipe stands out of a big, crowded, hot and hungry colony's hum" {
+  piping = joined_by(joined_by(Example.swarming.colony(size: 200), 80, :fanning), 30, :begging)
+  expect Sound.of(piping).voices(:piping) == 1
+  day_before = Colony { ..piping, cell_age: 2 }
+  expect power_near(hum_of(piping), 570.0) > 3.0 * power_near(hum_of(day_before), 570.0)
 }
 
 test "the faintest warning that counts stands out of a big, hot, hungry colony's hum" {
@@ -73,4 +97,24 @@ test "two seconds after a knock, only a hungry colony is still roaring" {
   expect knock_on(Example.content.colony()).size < 2 * sample_rate
   hungry = Example.hungry.colony()
   expect power(knock_on(hungry)[48_000..52_000]) > power(hum_of(hungry))
+}
+
+test "after the knuckle, a knock is only the sound of the guards" {
+  after_knuckle = sample_rate / 5
+  expect power(knock(0, 3.0)[..after_knuckle]).sqrt() > 0.05
+  roars = [0, 1, 12].map(guards => power(knock(guards, 3.0)[after_knuckle..]))
+  expect roars[0] == 0.0 and 0.0 < 4.0 * roars[1] < roars[2]
+}
+
+test "a roar dies away over the time that it's said to take" {
+  seconds = each(1.0, 2.6, 5.0)
+  quarters = knock(6, seconds)[..samples_in(seconds)].chunks(samples_in(seconds / 4.0)).map(power)
+  expect quarters[0] > quarters[1] > quarters[2] > quarters[3] > 0.0
+  expect quarters[3] < 0.1 * quarters[0]
+}
+
+test "the loudest colony doesn't clip" {
+  var bees = Example.swarming.colony()
+  for job in Job.all { bees = joined_by(bees, 60, job) }
+  expect (hum_of(bees) + knock_on(bees)).all(sample => sample.abs() < 1.0)
 }
