@@ -1,0 +1,135 @@
+#!/usr/bin/env python3
+"""Checks the samples that reach the real speaker, when the built page is played in Chromium.
+
+The page tests stop at the Speaker port, since they can't hear. This covers what's behind it.
+"""
+import array
+import base64
+import json
+import math
+import os
+import pathlib
+import signal
+import sys
+
+sys.dont_write_bytecode = True
+import chromium
+
+TAPE = pathlib.Path(__file__).with_name("tape.js").read_text()
+RATE = 24_000
+
+# These are root mean squares, where full scale is 1.
+LOUD = 0.02
+SILENT = 0.00001
+
+
+def record(tab, *steps, day=9):
+    """Opens the page tests' season on that day, and returns the samples of each wait.
+
+    A step is a control's label, a slider's label and value, seconds to wait, or a function of the tab.
+    """
+    diary = json.dumps({"seed": 5, "moves": ["end_day"] * (day - 1)})
+    tab.load(f"{TAPE}\nlocalStorage.clear(); localStorage.diary = {json.dumps(diary)}")
+    spans = []
+    for step in steps:
+        match step:
+            case str():
+                tab.run(f"use({json.dumps(step)})")
+            case (label, value):
+                tab.run(f"use({json.dumps(label)}, {value})")
+            case int():
+                spans.append(tab.run(f"tape.run({step})"))
+            case _:
+                step(tab)
+    samples = array.array("f", base64.b64decode(tab.run("tape.finish()")))
+    return [samples[start:end] for start, end in spans]
+
+
+def lock_phone(tab):
+    tab.run("tape.context.suspend()")
+
+
+def level(samples):
+    return math.sqrt(sum(sample * sample for sample in samples) / max(len(samples), 1))
+
+
+def difference(one, other):
+    return [a - b for a, b in zip(one, other, strict=True)]
+
+
+def level_near(samples, pitch):
+    """The level that's left after a band-pass filter, which is run three times."""
+    tuning = 2 * math.sin(math.pi * pitch / RATE)
+    for _ in range(3):
+        low, band, filtered = 0, 0, []
+        for sample in samples:
+            low += tuning * band
+            band += tuning * (sample - low - 0.3 * band)
+            filtered.append(0.3 * band)
+        samples = filtered
+    return level(samples)
+
+
+def test_a_hum_is_heard_and_comes_round_every_six_seconds(tab):
+    before, _, hum = record(tab, 1, "Listen to Alder", 1, 18)
+    first, third = hum[:6 * RATE], hum[12 * RATE:]
+    assert level(before) < SILENT
+    assert level(first) > LOUD, "the page is silent"
+    assert level(difference(first, third)) < SILENT, "the hum doesn't loop"
+
+
+def test_each_warning_of_a_swarm_reaches_the_speaker_at_its_pitch(tab):
+    # Bramble is calm on day 1, growls on day 6, ticks on day 7 and toots on day 9.
+    hums = {day: record(tab, "Listen to Bramble", 6, day=day)[0] for day in [1, 6, 7, 9]}
+    for pitch, before, after in [(74, 1, 6), (3000, 6, 7), (570, 7, 9)]:
+        assert level_near(hums[after], pitch) > 1.7 * level_near(hums[before], pitch), pitch
+
+
+def test_one_hive_is_not_heard_over_the_next(tab):
+    _, alone = record(tab, "Listen to Bramble", 1, 6)
+    *_, after = record(tab, "Listen to Alder", "Knock once", 1, "Listen to Bramble", 1, 6)
+    assert level(alone) > LOUD
+    assert level(difference(after, alone)) < SILENT, "Alder can still be heard"
+
+
+def test_leaving_a_hive_brings_silence(tab):
+    for leave in ["Listen to Alder", "Field guide"]:
+        hum, _, after = record(tab, "Listen to Alder", "Knock once", 1, leave, 1, 6, day=1)
+        assert level(hum) > LOUD and level(after) < SILENT, leave
+
+
+def test_a_knock_roars_once_over_the_hum(tab):
+    # Alder's first roar takes 4.2 seconds to settle.
+    _, hum = record(tab, "Listen to Alder", 1, 10, day=1)
+    _, both = record(tab, "Listen to Alder", 1, "Knock once", 10, day=1)
+    knock = difference(both, hum)
+    assert level(knock[:RATE // 100]) > 10 * LOUD, "the knuckle doesn't land sharply"
+    assert level(knock[2 * RATE:3 * RATE]) > LOUD, "the roar doesn't linger"
+    assert level(knock[RATE * 9 // 2:]) < SILENT, "the roar doesn't end, or has cut off the hum"
+
+
+def test_the_volume_counts_before_and_during_a_hum(tab):
+    _, full = record(tab, ("Volume", 100), "Listen to Alder", 1, 2)
+    _, half, _, muted = record(tab, ("Volume", 50), "Listen to Alder", 1, 2, ("Volume", 0), 1, 2)
+    assert level(full) > LOUD
+    assert abs(level(half) - level(full) / 4) < SILENT
+    assert level(muted) < SILENT
+
+
+def test_the_next_clip_wakes_a_suspended_speaker(tab):
+    _, asleep, awake = record(tab, "Listen to Alder", 1, lock_phone, 1, "Listen to Clover", 1)
+    assert level(asleep) < SILENT and level(awake) > LOUD
+
+
+def give_up(*_):
+    raise TimeoutError("the page hasn't answered, or a control is missing")
+
+
+signal.signal(signal.SIGALRM, give_up)
+signal.alarm(120)
+with chromium.open_site(os.environ["SITE"]) as opened:
+    for name, test in list(globals().items()):
+        if name.startswith("test_"):
+            print(name, flush=True)
+            signal.alarm(120)
+            test(opened)
