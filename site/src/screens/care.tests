@@ -50,7 +50,9 @@ test "a knock roars over the hum, once a day" {
   expect playing() is [:hum(_), roar] and roar == :knock(7, 4.2)
   expect (tab.attribute(css(".roar"), "points") else "").cut_last(' ').1?.starts_with("210.0,")
     == true
-  wait(5s)
+  wait(4200ms)
+  expect playing() is [:hum(_), :knock(_, _)]
+  wait(800ms)
   expect playing() is [:hum(_)]
   tab.click("Captions")
   expect tab.is_visible("The roar settles in 4.2 seconds.") and tab.is_disabled("Knock once")

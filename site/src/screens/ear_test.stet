@@ -13,6 +13,13 @@ table Guess | label: Str | example: Example | clue: Str {
   content   | "Content"  | :content         | "There are only nurses, foragers and dancers."
 }
 
+// Colonies come in this many sizes, so that no answer can be learned by heart.
+const sizes = 40
+
+fn Guess.sound(self, extra_bees: Size) -> Sound {
+  Sound.of(@example.colony(size: 100 + extra_bees))
+}
+
 data Round { answer: Guess, heard: Sound, guess: Guess? = none }
 
 pub view EarTest() {
@@ -22,7 +29,7 @@ pub view EarTest() {
 
   fn deal() {
     answer = Guess.all[Random.below(Guess.all.size)]
-    @round = Round { answer, heard: Sound.of(answer.example.colony(size: 100 + Random.below(40))) }
+    @round = Round { answer, heard: answer.sound(Random.below(sizes)) }
   }
 
   fn make_guess(guess: Guess) {
@@ -65,4 +72,14 @@ fn aid_for(round: Round) -> Aid {
 fn outcome(round: Round) -> Text {
   guess = round.guess else return ""
   "{if guess == round.answer { "Yes" } else { "No" }}, it's {round.answer.name}. {round.answer.clue}"
+}
+
+test "every mystery colony has its own clue's sounds, and no other's" {
+  answer = each(Guess.all)
+  heard = answer.sound(each(0..sizes))
+  expect (heard.voices(:begging) > 0) == (answer == :hungry)
+  expect (heard.voices(:fanning) > 0) == (answer == :hot)
+  for layer in [sound.Layer.idling, :rearing, :piping] {
+    expect (heard.voices(layer) > 0) == (answer == :swarming)
+  }
 }

@@ -27,6 +27,8 @@ test "a recording plays just what the keeper heard, with her knock" {
   wait(5s)
   tab.click("Pause")
   expect playing().is_empty()
+  tab.click("Play")
+  expect playing() == [heard[0]]
 }
 
 fn expect_to_play(tab: BrowserTab, bees: Colony) {
@@ -63,6 +65,7 @@ test "the truth beside a recording is of the bees who made it" {
 
     // This is left on, to see that the next recording is played whole.
     tab.click("Nurses: {bees.count(:nursing)}")
+    expect tab.count(css(".bee.dimmed")) == bees.workers.size - bees.count(:nursing)
     expect_to_play(tab, Colony {
       ..bees,
       workers: bees.workers.filter(bee => bee.job == :nursing),
@@ -108,6 +111,10 @@ test "until the harvest, the truth is shown only where the keeper looked" {
   expect tab.count(css(".bar.sealed")) == 5
   tab.click("Clover, day 2")
   expect tab.is_visible("It was cold") and tab.count(css(".comb, .tinted")) == 2
+  expect tab.count(css("[aria-pressed=true] .sealed")) == 0
+  tab.click("Alder, day 2")
+  expect tab.is_visible("The truth is sealed") and tab.count(css(".comb, .tinted, .tally")) == 0
+  expect tab.count(css("[aria-pressed=true] .sealed")) == 1 and tab.count(css(".sealed i")) == 0
 }
 
 test "after the harvest, every recording has its truth" {

@@ -22,6 +22,15 @@ test "the page plays just the hive that the keeper's ear is against" {
   expect playing().is_empty()
 }
 
+test "the keeper is drawn at the hive that's heard" {
+  tab = open_on_day(1)
+  for (name, x) in [(Name.alder, 180), (Name.bramble, 410), (Name.clover, 640)] {
+    tab.click("Listen to {name.label}")
+    expect tab.attribute(css(".hive.{name.name}"), "transform") == "translate({x} 448)"
+    expect (tab.attribute(css(".keeper"), "style") else "").contains("translate({x}px")
+  }
+}
+
 test "a hidden tab falls silent" {
   tab = open_on_day(1)
   tab.click("Listen to Clover")
