@@ -9,6 +9,7 @@ pub fn listening_makes_no_difference(seed: u32, moves: [Move]) -> ProofOnly<Bool
   var heard = Season(seed)
   var unheard = copy heard
   for move in moves {
+    // They agree after every move, and not only at the end.
     invariant are_alike(heard, unheard)
 
     play_both(edit heard, edit unheard, move)
