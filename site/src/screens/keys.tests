@@ -26,3 +26,16 @@ test "keys do nothing to a hive from another screen, or from inside a menu" {
   wait(1s)
   expect tab.stored(:local, "diary") == before
 }
+
+test "holding E down ends only one day" {
+  tab = open_on_day(1)
+  tab.key_down("e")
+  for _ in 0..30 {
+    wait(100ms)
+    tab.key_repeat("e")
+  }
+
+  tab.key_up("e")
+  wait(1s)
+  expect tab.texts(css(".today h2")) == ["Day 2 of 24"]
+}
