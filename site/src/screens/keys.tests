@@ -1,7 +1,7 @@
-import test_tabs { css, wait }
+import test_tabs { css, open_tab, wait }
 
 import ../audio/speaker { Speaker }
-import ../helpers { FakeSpeaker, open_on_day }
+import ../helpers { FakeSpeaker, end_day, open_on_day }
 
 with test_tabs, Speaker = FakeSpeaker {}
 
@@ -38,4 +38,20 @@ test "holding E down ends only one day" {
   tab.key_up("e")
   wait(1s)
   expect tab.texts(css(".today h2")) == ["Day 2 of 24"]
+}
+
+// A new day makes every deed possible again, so a repeat that counted would show in the diary.
+test "any key that's held counts once, even when a new day dawns under it" {
+  set_time_limit(120s)
+  held = each(commands.map(command => command.keys))
+  (tab, other) = (open_on_day(9), open_tab("/"))
+  tab.press("2")
+  tab.key_down(held)
+  wait(1s)
+  for label in ["Listen to Clover", "Shade"] { other.click(label) }
+  end_day(other)
+  before = tab.stored(:local, "diary")
+  tab.key_repeat(held)
+  wait(1s)
+  expect tab.stored(:local, "diary") == before
 }
