@@ -25,7 +25,8 @@ const commands: List<Command<Shortcut>> = [
 var listener = shortcuts.Listener()
 
 pub fn press(key: KeyEvent) {
-  if game.now.is_over() { return }
+  // Nothing can be undone, so a key that's held down counts once.
+  if key.repeat or game.now.is_over() { return }
   shortcut = @listener.press(key, commands) else return
   match shortcut {
     :listen(name) => game.listen(name)
