@@ -1,4 +1,4 @@
-import test_tabs { css, open_tab, role }
+import test_tabs { css, open_tab, role, wait }
 
 import ../audio/speaker { Speaker }
 import ../helpers { FakeSpeaker, end_day, open_on_day }
@@ -51,4 +51,13 @@ test "a hive that's left open doesn't give a free look at the next day" {
   expect first.count(role(:dialog)) == 1
   end_day(second)
   expect first.count(role(:dialog)) == 0
+}
+
+test "a look that's asked for after the day has been ended doesn't cost that day's foraging" {
+  tab = open_on_day(9)
+  for key in ["2", "e", "l"] { tab.press(key) }
+  wait(1s)
+  tab.click("Recordings")
+  tab.click("Bramble, day 9")
+  expect tab.has_text(css(".story"), "You listened.")
 }
