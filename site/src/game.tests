@@ -139,6 +139,22 @@ test "in a shuffled order too, the page saves just what was asked, and plays the
   play_along(gestures)
 }
 
+test "once the day has been ended, no control adds to it, and they all work again at dawn" {
+  set_time_limit(120s)
+  way = each(Way.all)
+  var player = Player()
+  player.make(:go_to(:bramble, way))
+  player.make(:end_day(way))
+  for control in Control.all { player.press(way, control.label, control.shortcut) }
+  player.press(way, "Look inside", "l")
+  wait(1s)
+  expect saved_season(player.tab) == Diary { seed: helpers.seed, moves: player.asked }.replay()
+
+  for control in Control.all { player.make(:use(control, way)) }
+  player.make(:look_inside(way, true))
+  expect saved_season(player.tab) == Diary { seed: helpers.seed, moves: player.asked }.replay()
+}
+
 test "a tab that listens through the night loses nothing that another tab does" {
   (listener, keeper) = (open_on_day(1), open_tab("/"))
   listener.click("Listen to Clover")
