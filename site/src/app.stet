@@ -25,8 +25,8 @@ claim before game.skip_to_harvest() { dialog.confirm returned true }
 // Listening never changes a hive. Only the controls that are there to change one can do so.
 claim never uses game.tend except [game.hear, care.CareButtons, inside.CutButton, keys.make_change]
 
-// Nor does anything else end the day. The scene only watches for dusk, and a new season stops it.
-claim never uses game.end_day except [apiary.Almanac, keys.make_change, apiary.Scene, game.start]
+// Nor does anything else end the day. `is_night` only watches it, and a new season stops it.
+claim never uses game.end_day except [apiary.Almanac, keys.make_change, game.is_night, game.start]
 
 // There's no way round those two to the diary.
 claim never uses game.play except [game.tend, game.end_day]

@@ -24,9 +24,14 @@ pub fn random_seed() -> u32 { u32.wrap(Random.below(1_000_000)) }
 
 fn play(move: Move) { @diary.change(it => it.moves.push(move)) }
 
+// At night the day that's shown has been ended already, so the keeper can only listen.
+pub fn allows(name: Name, deed: Deed) -> Bool {
+  @now.refusal(name, deed) is none and (deed == :listen or not is_night())
+}
+
 // Returns whether the deed was done.
 pub fn tend(name: Name, deed: Deed) -> Bool {
-  if @now.refusal(name, deed) is not none { return false }
+  if not allows(name, deed) { return false }
   play(:tend(name, deed))
   true
 }
@@ -74,6 +79,8 @@ pub action end_day() {
   if @now.day == today { play(:end_day) }
   if @keeper_at is some(name) { listen(name) }
 }
+
+pub fn is_night() -> Bool { end_day.running }
 
 pub fn skip_to_harvest() {
   days_left = season_days - @now.day

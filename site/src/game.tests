@@ -160,7 +160,7 @@ test "a tab that listens through the night loses nothing that another tab does" 
   listener.click("Listen to Clover")
   listener.click("End the day")
   for label in ["Listen to Alder", "Feed", "End the day"] { keeper.click(label) }
-  listener.click("Knock once")
+  listener.click("Listen to Bramble")
   wait(6s)
   expected = Diary { seed: helpers.seed, moves: [:tend(:alder, :feed), :end_day] }.replay()
   for name in Name.all {

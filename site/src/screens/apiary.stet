@@ -13,7 +13,7 @@ pub view Apiary(on.replay) {
   live is_over = game.now.is_over()
 
   <div class="apiary">
-    <Scene>
+    <div class="scene" class.dusk={game.is_night()}>
       <Orchard now={game.now} keeper_at={if @is_over { none } else { game.keeper_at }}/>
       <Today/>
       if not @is_over {
@@ -21,7 +21,7 @@ pub view Apiary(on.replay) {
           for name in Name.all { <Stand name={name}/> }
         </div>
       }
-    </Scene>
+    </div>
     <div class="beside">
       if @is_over {
         <Honey on.replay={on.replay()}/>
@@ -33,10 +33,6 @@ pub view Apiary(on.replay) {
     </div>
     if @is_over { <Ledger/> } else { <Almanac/> }
   </div>
-}
-
-view Scene(children: view()) {
-  <div class="scene" class.dusk={game.end_day.running}>children()</div>
 }
 
 view Almanac() {

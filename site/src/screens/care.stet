@@ -38,7 +38,7 @@ view DeedButton(label: Str, icon: icons.Drawing, tip: Str, note: Str, refusal: R
     aria-label={label}
     data-tip={tip}
     aria-description={@detail}
-    disabled={refusal is not none}
+    disabled={refusal is not none or game.is_night()}
     on.click={on.press()}
   >
     <Icon name={icon}/>

@@ -17,7 +17,7 @@ pub view Visit(name: Name) {
     <header><h2>{name.label}</h2><AidChooser/></header>
     <div class="ear"><Turntable heard={Sound.of(@bees)} aid={preferences.aid}/></div>
     <div class="knock">
-      <button disabled={game.now.refusal(name, :knock) is not none} on.click={game.knock(name)}>
+      <button disabled={not game.allows(name, :knock)} on.click={game.knock(name)}>
         <Icon name={icons.hand_fist}/>"Knock once"
       </button>
       <div>
