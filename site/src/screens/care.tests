@@ -69,3 +69,10 @@ test "a roar doesn't follow the keeper to another hive, or start again when she'
   tab.click("Listen to Alder")
   expect playing() is [:hum(_)]
 }
+
+test "a hive's own key doesn't cut its roar short" {
+  tab = open_on_day(1)
+  for key in ["1", "k", "1"] { tab.press(key) }
+  wait(4s)
+  expect playing() is [:hum(_), :knock(_, _)]
+}
