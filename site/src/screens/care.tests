@@ -76,3 +76,29 @@ test "a hive's own key doesn't cut its roar short" {
   wait(4s)
   expect playing() is [:hum(_), :knock(_, _)]
 }
+
+fn roars() -> Int { playing().count(clip => clip is :knock(_, _)) }
+
+// Its length is the whole message, and there's no second knock.
+test "a roar lasts its full time, whatever the keeper does while she stays at the hive" {
+  set_time_limit(120s)
+  tab = open_on_day(1)
+  for key in ["1", "k"] { tab.press(key) }
+  wait(1s)
+  control = each("1", "k", "f", "a", "s", "l", "Captions", "Ears only", "Apiary")
+  if control.size == 1 { tab.press(control) } else { tab.click(control) }
+  wait(3200ms)
+  expect roars() == 1
+  wait(300ms)
+  expect roars() == 0
+}
+
+test "a roar ends with its day, and a tab only roars at its own knock" {
+  (first, second) = (open_on_day(1), open_tab("/"))
+  for tab in [first, second] { tab.click("Listen to Alder") }
+  first.click("Knock once")
+  end_day(each(first, second))
+  expect roars() == 0
+  second.click("Knock once")
+  expect roars() == 1
+}
