@@ -12,7 +12,11 @@ pub live now = @diary.value.replay()
 
 // The hive that the keeper's ear is against.
 pub var keeper_at: Name? = none
-pub var is_roaring = false
+
+// The day on which she knocked at that hive, until its roar has settled.
+var roaring_on: Int? = none
+
+pub live is_roaring = @roaring_on == @now.day
 
 // The day on which she last lifted a roof, until she puts it back.
 var looking_on: Int? = none
@@ -44,8 +48,8 @@ fn hear(name: Name, deed: Deed) -> Bool {
 }
 
 pub fn listen(name: Name) {
+  if @keeper_at != name { settle() }
   @keeper_at = name
-  settle()
   _ = hear(name, :listen)
 }
 
@@ -55,10 +59,10 @@ pub fn step_back() {
 }
 
 pub fn knock(name: Name) {
-  if hear(name, :knock) { @is_roaring = true }
+  if hear(name, :knock) { @roaring_on = @now.day }
 }
 
-pub fn settle() { @is_roaring = false }
+pub fn settle() { @roaring_on = none }
 
 // A second look on the same day costs nothing more.
 pub fn look_inside(name: Name) {
