@@ -1,8 +1,10 @@
+import json
 import test_tabs { BrowserTab, css, wait }
 
 import ../audio/speaker { Speaker }
 import ../helpers { FakeSpeaker, colony_on_day, end_day, hum_of, open_after, open_on_day, playing }
 import ../rules/jobs { Job }
+import ../rules/season { Diary, Move }
 
 with test_tabs, Speaker = FakeSpeaker {}
 
@@ -190,4 +192,19 @@ test "a knock and a mark belong to their own day and hive" {
   tab.click("Clover, day 2")
   expect tab.is_visible("Your knock")
   expect tab.count(css(".mark")) == 2 and tab.count(css("[aria-pressed=true] .mark")) == 2
+}
+
+// This is what a tab finds when it wakes, or is gone back to, after play went on in another.
+fn find_season(tab: BrowserTab, days_ended: Size) {
+  tab.store(:local, "diary", json.encode(Diary {
+    seed: helpers.seed,
+    moves: List.filled(days_ended, Move.end_day),
+  }))
+}
+
+test "the recordings are still there after another tab has begun a shorter season" {
+  tab = open_on_day(10)
+  for label in ["Recordings", "Bramble, day 8"] { tab.click(label) }
+  find_season(tab, 2)
+  expect tab.count(css(".take")) == 6
 }
