@@ -208,3 +208,20 @@ test "the recordings are still there after another tab has begun a shorter seaso
   find_season(tab, 2)
   expect tab.count(css(".take")) == 6
 }
+
+test "whatever season takes this one's place, one of its recordings is chosen and played whole" {
+  set_time_limit(120s)
+  (chosen, days_ended) = (each(1, 3), each(0..=4))
+  look: List<Move> = [:tend(:alder, :open), :end_day]
+  tab = open_after(look + look + look)
+  for label in ["Recordings", "Alder, day {chosen}"] { tab.click(label) }
+  tab.click(css(".solo", showing: "Nurses"))
+  find_season(tab, days_ended)
+  expect tab.count(css(".take")) == 3 * days_ended
+  expect tab.is_visible("No recordings yet") == (days_ended == 0)
+  marked = List
+    .filled_by(days_ended, day => day + 1)
+    .filter(day => tab.attribute("Alder, day {day}", "aria-pressed") == "true")
+  expect marked.size == min(days_ended, 1)
+  expect playing() == marked.map(day => hum_of(colony_on_day(day, :alder)))
+}
