@@ -82,8 +82,7 @@ view Page() {
       <tabs.Panel id="screens" class="screen">
         match @screen {
           :apiary => <Apiary on.replay={show(:recordings)}/>
-          // The key changes when a season starts over, which forgets the chosen recording.
-          :recordings => <Recordings key={game.now.day == 0}/>
+          :recordings => <Recordings/>
           :guide => <FieldGuide/>
           :ear_test => <EarTest/>
         }

@@ -32,6 +32,14 @@ pub view Recordings() {
     @is_advancing = true
   }
 
+  // A season can start over, here or in another tab, and take away what was chosen.
+  task go_back_to_the_start {
+    run while @day >= game.now.day
+      or (@singled_out is not none and not game.now.is_truth_known(@day, @name))
+
+    choose((@name, 0))
+  }
+
   task advance {
     run while @is_advancing and not @is_paused
     restart on @name, @day
