@@ -225,3 +225,11 @@ test "whatever season takes this one's place, one of its recordings is chosen an
   expect marked.size == min(days_ended, 1)
   expect playing() == marked.map(day => hum_of(colony_on_day(day, :alder)))
 }
+
+test "someone who kept her bees by ear alone can see the trace after the harvest" {
+  tab = open_on_day(24)
+  for label in ["Listen to Alder", "Ears only"] { tab.click(label) }
+  end_day(tab)
+  for label in ["Replay it beside the truth", "Trace"] { tab.click(label) }
+  expect tab.count(css(".disc .notes path")) > 0
+}
