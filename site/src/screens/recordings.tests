@@ -233,3 +233,15 @@ test "someone who kept her bees by ear alone can see the trace after the harvest
   for label in ["Replay it beside the truth", "Trace"] { tab.click(label) }
   expect tab.count(css(".disc .notes path")) > 0
 }
+
+test "at a hive or a recording, the hum and the knock get just the help that's chosen there" {
+  set_time_limit(120s)
+  (screen, aid) = (each("Apiary", "Recordings"), each(preferences.Aid.all))
+  tab = open_after([:tend(:alder, :knock), :end_day, :tend(:alder, :knock)])
+  for label in ["Listen to Alder", screen, aid.label] { tab.click(label) }
+  expect (tab.count(css(".disc .notes path")) > 0) == (aid != :ears)
+  expect (tab.count(css("figcaption")) == 1) == (aid == :words)
+  expect (tab.count(css(".roar")) == 1) == (aid == :trace)
+  said = tab.texts(css(".answer:not(.sr-only)"))
+  expect said.any(line => line.starts_with("The roar settles in")) == (aid == :words)
+}
