@@ -25,7 +25,7 @@ pub view Answer(roar: Roar, aid: Aid, is_sounding: Bool, on.settle) {
     if is_sounding {
       "Count the seconds…"
     } else if aid == :ears {
-      "You've knocked once today."
+      "You knocked once."
     } else {
       {settling(roar)}
     }
@@ -33,13 +33,13 @@ pub view Answer(roar: Roar, aid: Aid, is_sounding: Bool, on.settle) {
 }
 
 // A knock that can be heard as often as you like, since no hive is there to be knocked.
-pub view ReplayedKnock(label: Str, roar: Roar) {
+pub view ReplayedKnock(label: Str, roar: Roar, aid: Aid = :trace) {
   var is_sounding = false
 
   <div class="knock">
     <button on.click={@is_sounding = true}><Icon name={icons.hand_fist}/>{label}</button>
     <div>
-      <Answer roar={roar} aid={:trace} is_sounding={@is_sounding} on.settle={@is_sounding = false}/>
+      <Answer roar={roar} aid={aid} is_sounding={@is_sounding} on.settle={@is_sounding = false}/>
     </div>
   </div>
 }

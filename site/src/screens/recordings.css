@@ -1,6 +1,7 @@
 .recordings { display: grid; grid-template-columns: minmax(0, 1fr); gap: 1rem }
 .takes { grid-column: 1 / -1; padding-block: 0.6rem }
 .player { --disc-size: 15.5rem }
+header { display: grid; justify-items: center; gap: 0.5rem }
 .controls { display: flex; justify-content: center; gap: 0.5rem }
 .controls [aria-pressed="true"] { background: var(--wax); color: #241a10 }
 

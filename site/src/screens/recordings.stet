@@ -11,7 +11,7 @@ import ./knock { ReplayedKnock }
 import ./story
 import ./timeline { Timeline }
 import ./truth { RollCall, Tally, Vitals }
-import ./turntable { Turntable }
+import ./turntable { AidChooser, Turntable }
 import ./vocabulary { words }
 
 pub view Recordings() {
@@ -56,7 +56,7 @@ pub view Recordings() {
         <Timeline chosen={(@name, @day)} on.choose={choose(value)}/>
       </section>
       <section class="panel player {@name.name}" aria-label="The recording">
-        <h2>"{@name.label} on day {@day + 1}"</h2>
+        <header><h2>"{@name.label} on day {@day + 1}"</h2><AidChooser/></header>
         <Turntable
           heard={if @singled_out is some(layer) { whole.only(layer) } else { whole }}
           aid={preferences.aid}
@@ -79,7 +79,12 @@ pub view Recordings() {
           </button>
         </div>
         if game.now.visit(@day, @name).roar is some(roar) {
-          <ReplayedKnock label="Your knock" roar={roar} key="{@name.name} {@day}"/>
+          <ReplayedKnock
+            label="Your knock"
+            roar={roar}
+            aid={preferences.aid}
+            key="{@name.name} {@day}"
+          />
         }
       </section>
       <Truth name={@name} day={@day} bees={recording.morning} singled_out={edit @singled_out}/>
