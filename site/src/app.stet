@@ -1,5 +1,6 @@
 import icons { Icon }
 import widgets/dialog
+import widgets/shortcuts
 import widgets/tabs
 import widgets/toasts
 import widgets/tooltips
@@ -28,8 +29,18 @@ claim never uses game.tend except [game.hear, care.CareButtons, inside.CutButton
 // Nor does anything else end the day. `is_night` only watches it, and a new season stops it.
 claim never uses game.end_day except [apiary.Almanac, keys.make_change, game.is_night, game.start]
 
-// There's no way round those two to the diary.
+// A key only makes the change that it's listed for, so one that listens or knocks makes none.
+claim before keys.make_change(change) {
+  any shortcuts.Listener.press<keys.Shortcut> returned some(pressed) { pressed == :change(change) }
+}
+
+// There's no other way to the diary.
 claim never uses game.play except [game.tend, game.end_day]
+
+// A deed is only saved if it has been allowed at that hive, so the night can't slip one in.
+claim before game.play(move) {
+  move == :end_day or any game.allows(name, deed) returned true { move == :tend(name, deed) }
+}
 
 claim never uses Storage.set except [
   game.play,

@@ -83,6 +83,9 @@ pub fn Hive.pass_night(edit self, tomorrow: Weather) {
 
   // Opening a hive costs the whole day's foraging.
   claim if old @bees.was_opened { @recordings[old @recordings.size].outcome.gathered == 0 }
+  claim if old @bees.was_opened {
+    @bees.stores <= max(old @bees.stores - old @bees.workers.size, 0)
+  }
 
   outcome = night.pass(edit @bees, @this_morning, tomorrow)
   @recordings.push(Recording { morning: @this_morning, outcome })

@@ -16,6 +16,11 @@ pub fn pass(edit bees: Colony, morning: Colony, tomorrow: Weather) -> Outcome {
   claim not bees.was_opened
   claim if old bees.count(:foraging) == 0 and old bees.count(:dancing) == 0 { result.gathered == 0 }
 
+  // The stores gain just what's reported as gathered, less a meal each, and a swarm takes half.
+  claim bees.stores
+    == max(old bees.stores + result.gathered - old bees.workers.size, 0)
+      / if result.has_swarmed { 2 } else { 1 }
+
   // Only a swarm, hunger or old age takes a worker, and nobody starves while there's a meal each.
   claim result.has_swarmed or bees.workers.size >= old colony.young(bees.workers) - result.starved
   claim result.starved == 0 or old bees.stores < old bees.workers.size

@@ -95,4 +95,16 @@ pub fn Roar.of(bees: Colony) -> Roar {
   Roar { voices: bees.count(:guarding), tenths_to_settle: 50 - 8 * bees.days_of_food().clamp(0, 5) }
 }
 
+// Of two colonies of one size, the one with less food never settles sooner. One that can't feed
+// itself today roars five times as long as one with five days' food.
+pub proof fn the_roar_tells_of_hunger(lean: Colony, fat: Colony) {
+  spec size = lean.workers.size
+
+  require size > 0 and fat.workers.size == size and 0 <= lean.stores <= fat.stores
+
+  claim Roar.of(lean).tenths_to_settle >= Roar.of(fat).tenths_to_settle
+  claim (Roar.of(lean).tenths_to_settle == 50) == (lean.stores < size)
+  claim (Roar.of(fat).tenths_to_settle == 10) == (fat.stores >= 5 * size)
+}
+
 pub fn Roar.seconds(self) -> F64 { F64(@tenths_to_settle) / 10.0 }

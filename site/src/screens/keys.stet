@@ -7,8 +7,8 @@ import ../game
 import ../rules/season { Deed, Name }
 import ./care
 
-type Change = give(Deed) | look_inside | end_day
-type Shortcut = listen(Name) | knock | change(Change)
+pub type Change = give(Deed) | look_inside | end_day
+pub type Shortcut = listen(Name) | knock | change(Change)
 
 const commands: List<Command<Shortcut>> = [
   Command { id: :listen(:alder), label: "Listen to Alder", keys: "1" },
