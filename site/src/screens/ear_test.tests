@@ -1,6 +1,6 @@
 import test_tabs { css, open_tab }
 
-import ../audio/speaker { Speaker }
+import ../audio/speaker { Clip, Speaker }
 import ../helpers { FakeSpeaker, playing }
 
 with test_tabs, Speaker = FakeSpeaker {}
@@ -25,4 +25,17 @@ test "someone who goes by the sound is always right, and a wrong guess doesn't s
 
   tab.double_click(if guess_by_ear() == "Hot" { "Hungry" } else { "Hot" })
   expect tab.has_text(css(".outcome"), "No,") and tab.texts(css(".score")) == ["12 of 13 right"]
+}
+
+test "an answer doesn't always sound the same, so it can't be learned by heart" {
+  set_time_limit(120s)
+  tab = open_tab("/")
+  for label in ["Ear test", "Play a colony"] { tab.click(label) }
+  var heard = List<Clip>()
+  for _ in 0..20 {
+    if not heard.has(playing()[0]) { heard.push(playing()[0]) }
+    for label in ["Hot", "Next colony"] { tab.click(label) }
+  }
+
+  expect heard.size > 2 * Guess.all.size
 }
