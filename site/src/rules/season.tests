@@ -108,3 +108,20 @@ test "the sound is enough to keep bees well, and they need keeping" {
   expect neglected.hives.any(one => one.swarms() > 0 or one.starved() > 0)
   expect kept.hives.sum(one => one.bees.stores) > neglected.hives.sum(one => one.bees.stores)
 }
+
+test "on any morning, hunger, heat and queen cells can each be heard, and no trouble is faked" (
+  seed: u32,
+  days: List<List<Move>>,
+) {
+  for kept in after(spread_over_a_season(days), seed: seed).hives {
+    for recording in kept.recordings {
+      (bees, heard) = (recording.morning, Sound.of(recording.morning))
+      if not bees.is_alive() { continue }
+      expect (heard.voices(:begging) > 0) == (bees.days_of_food() < 2)
+      expect (heard.voices(:rearing) > 0) == (bees.cell_age > 0)
+      expect heard.voices(:fanning) > 0 or bees.temperature() <= 35
+      expect heard.voices(:fanning) == 0 or heard.voices(:warming) == 0
+      expect (heard.voices(:idling) > 0) == (bees.percent_full() > 88)
+    }
+  }
+}
