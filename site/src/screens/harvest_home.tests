@@ -69,3 +69,27 @@ test "the verdict tells starving from swarming" {
   tab = open_after(roomy + roomy + List.filled(22, Move.end_day))
   expect tab.has_text(css(".verdict"), "Nobody swarmed, but some bees starved.")
 }
+
+// This is text that Chromium saved, with every kind of deed in it.
+const saved_diary = [
+  `{"seed":5,"moves":[{"tend":["alder","listen"]},{"tend":["alder","knock"]},`,
+  `{"tend":["alder","feed"]},"end_day",{"tend":["alder","listen"]},"end_day",`,
+  `{"tend":["alder","listen"]},"end_day",{"tend":["alder","listen"]},"end_day",`,
+  `{"tend":["alder","listen"]},"end_day",{"tend":["alder","listen"]},{"tend":["bramble","listen"]},`,
+  `"end_day",{"tend":["bramble","listen"]},"end_day",{"tend":["bramble","listen"]},"end_day",`,
+  `{"tend":["bramble","listen"]},{"tend":["bramble","open"]},{"tend":["bramble","cut_cells"]},`,
+  `{"tend":["bramble","add_box"]},"end_day",{"tend":["bramble","listen"]},`,
+  `{"tend":["clover","listen"]},{"tend":["clover","shade"]}]}`,
+].join("")
+
+// A save is only a seed and some moves. If this fails, a change to the rules or to the random
+// numbers has rewritten the seasons that players have saved.
+test "a season that was saved before still turns out as it did" {
+  tab = open_on_day(1)
+  tab.store(:local, "diary", saved_diary)
+  tab.reload()
+  expect tab.is_visible("Day 10 of 24")
+  for label in ["Season", "Skip to the harvest", "Leave them to it"] { tab.click(label) }
+  expect tab.texts(css("tbody tr"))
+    == ["Alder 7 130 0 0 6 0", "Bramble 11 220 0 0 5 1", "Clover 9 164 1 0 1 0"]
+}
