@@ -245,3 +245,20 @@ test "at a hive or a recording, the hum and the knock get just the help that's c
   said = tab.texts(css(".answer:not(.sr-only)"))
   expect said.any(line => line.starts_with("The roar settles in")) == (aid == :words)
 }
+
+test "a colony that was hungry in the morning doesn't replay a well-fed roar" {
+  tab = open_on_day(1)
+  for label in ["Listen to Alder", "Feed", "Knock once"] { tab.click(label) }
+  expect playing() is [_, roar] and roar == :knock(7, 1.0)
+  wait(2s)
+  expect tab.texts(css(".answer")) == ["The roar settles in 1.0 seconds."]
+  for label in ["Look inside", "Close the hive"] { tab.click(label) }
+  end_day(tab)
+  tab.click("Recordings")
+  expect tab.is_visible("It was hungry")
+  expect tab.texts(css(".answer")) == ["The roar settles in 4.2 seconds."]
+  tab.click("The morning's knock")
+  expect playing() is [_, replayed] and replayed == :knock(7, 4.2)
+  tab.click("Bramble, day 1")
+  expect tab.count(css(".knock")) == 0
+}
