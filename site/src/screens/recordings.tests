@@ -1,10 +1,11 @@
 import json
+import random
 import test_tabs { BrowserTab, css, wait }
 
-import ../audio/speaker { Speaker }
+import ../audio/speaker { Clip, Speaker }
 import ../helpers { FakeSpeaker, colony_on_day, end_day, hum_of, open_after, open_on_day, playing }
 import ../rules/jobs { Job }
-import ../rules/season { Diary, Move }
+import ../rules/season { Deed, Diary, Move }
 
 with test_tabs, Speaker = FakeSpeaker {}
 
@@ -261,4 +262,36 @@ test "a colony that was hungry in the morning doesn't replay a well-fed roar" {
   expect playing() is [_, replayed] and replayed == :knock(7, 4.2)
   tab.click("Bramble, day 1")
   expect tab.count(css(".knock")) == 0
+}
+
+// All that's heard, traced and captioned of a hive and its knock, just after the knock is pressed.
+fn impressions(tab: BrowserTab) -> (List<Clip>, List<Int>, Text?, List<Text>) {
+  heard = playing()
+  wait(6s)
+  tab.click("Trace")
+  notes = Layer.all.map(layer => tab.count(css(".disc .{layer.name} path")))
+  roar = tab.attribute(css(".roar"), "points")
+  tab.click("Captions")
+  (heard, notes, roar, tab.texts(css("figcaption, .answer")))
+}
+
+// Alder is hungry on day 1, and hot too on day 17. Bramble is about to swarm on day 10.
+test "whatever was done and in whatever order, a recording is what an early riser would have heard" {
+  set_time_limit(120s)
+  (name, day) = each((Name.alder, 1), (Name.alder, 17), (Name.bramble, 10))
+  before = List.filled(day - 1, Move.end_day)
+  tab = open_after(before)
+  for label in ["Listen to {name.label}", "Knock once"] { tab.click(label) }
+  at_dawn = impressions(tab)
+
+  // Each order is tried backward too, so every deed comes both before and after the knock.
+  var rng = random.new(u32(day))
+  drawn = List.filled_by(2, _ => rng.sample(Deed.all, Deed.all.size))
+  for deeds in drawn + drawn.map(order => order.reversed()) {
+    moves = before + deeds.map(deed => Move.tend(name, deed)) + [Move.end_day]
+    tab.store(:local, "diary", json.encode(Diary { seed: helpers.seed, moves }))
+    for label in ["Recordings", "{name.label}, day {day}"] { tab.click(label) }
+    tab.click(css(".knock button"))
+    expect impressions(tab) == at_dawn
+  }
 }
