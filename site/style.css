@@ -31,6 +31,7 @@ p { margin: 0 }
 }
 
 .knock { display: grid; grid-template-columns: 8rem 1fr; align-items: center; gap: 0.9rem; min-height: 2.8rem; font-size: 0.85rem }
+.knock button { height: auto; padding: 0.4rem; line-height: 1.2; text-align: start; white-space: normal }
 
 /* Each hive has its paint, and each job its tint, wherever they appear. */
 .alder { --paint: #6fa3ad }

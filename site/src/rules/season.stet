@@ -33,7 +33,8 @@ pub type Refusal =
   | not_open
   | no_cells
 
-// What the keeper did at one hive on one day.
+// What the keeper did at one hive on one day. `roar` is what she heard there, which may have come
+// after a feed, so it isn't the one for a recording.
 pub data Visit { deeds: List<Deed> = [], roar: Roar? = none }
 
 pub type Day = Int where 0 <= it <= season_days

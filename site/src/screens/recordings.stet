@@ -6,7 +6,7 @@ import ../pictures/comb { Comb }
 import ../preferences
 import ../rules/colony { Colony }
 import ../rules/season { Name }
-import ../rules/sound { Layer, Sound }
+import ../rules/sound { Layer, Roar, Sound }
 import ./knock { ReplayedKnock }
 import ./story
 import ./timeline { Timeline }
@@ -78,10 +78,10 @@ pub view Recordings() {
             <Icon name={icons.fast_forward}/>"Play day by day"
           </button>
         </div>
-        if game.now.visit(@day, @name).roar is some(roar) {
+        if game.now.visit(@day, @name).deeds.has(:knock) {
           <ReplayedKnock
-            label="Your knock"
-            roar={roar}
+            label="The morning's knock"
+            roar={Roar.of(recording.morning)}
             aid={preferences.aid}
             key="{@name.name} {@day}"
           />

@@ -24,7 +24,7 @@ test "a recording plays just what the keeper heard, with her knock" {
   tab.click("Feed")
   end_day(tab)
   tab.click("Recordings")
-  tab.click("Your knock")
+  tab.click("The morning's knock")
   expect heard.size == 2 and playing() == heard
   expect tab.has_text(css(".story"), "You listened, knocked and fed it.")
   wait(5s)
@@ -77,18 +77,20 @@ test "the truth beside a recording is of the bees who made it" {
   }
 }
 
-test "each recording has the roar of its own knock" {
-  tab = open_after([
-    :tend(:alder, :knock), :end_day, :tend(:alder, :feed), :tend(:alder, :knock), :end_day,
-  ])
+test "each recording has the roar of its own morning" {
+  moves: List<Move> = [
+    :tend(:alder, :feed), :tend(:alder, :knock), :end_day, :tend(:alder, :knock), :end_day,
+  ]
+  alder = Diary { seed: helpers.seed, moves }.replay().hive(:alder)
+  tab = open_after(moves)
   tab.click("Recordings")
 
-  // Alder has one day's food at the first knock, and five at the second.
+  // Alder has one day's food on the first morning, and five on the second.
   for (day, seconds) in [(1, 4.2), (2, 1.0)] {
     tab.click("Alder, day {day}")
-    morning = hum_of(colony_on_day(day, :alder))
+    morning = hum_of(alder.recordings[day - 1].morning)
     expect playing() == [morning]
-    tab.click("Your knock")
+    tab.click("The morning's knock")
     expect playing() == [morning, :knock(7, seconds)]
   }
 }
@@ -189,9 +191,9 @@ test "a knock and a mark belong to their own day and hive" {
   for step in ["Listen to Clover", "Knock once", "Feed", "Shade"] { tab.click(step) }
   end_day(tab)
   tab.click("Recordings")
-  expect tab.is_visible("Clover on day 1") and not tab.is_visible("Your knock")
+  expect tab.is_visible("Clover on day 1") and not tab.is_visible("The morning's knock")
   tab.click("Clover, day 2")
-  expect tab.is_visible("Your knock")
+  expect tab.is_visible("The morning's knock")
   expect tab.count(css(".mark")) == 2 and tab.count(css("[aria-pressed=true] .mark")) == 2
 }
 
