@@ -1,3 +1,7 @@
+import codec
+import sha256
+
+import ./jobs { Job }
 import ./sound { Layer, Sound }
 
 fn after(moves: [Move], seed: u32 = 5) -> Season { Diary { seed, moves }.replay() }
@@ -124,4 +128,41 @@ test "on any morning, hunger, heat and queen cells can each be heard, and no tro
       expect (heard.voices(:idling) > 0) == (bees.percent_full() > 88)
     }
   }
+}
+
+// Up to five deeds a day, at any hive. About one in seven is a look inside.
+fn restless_season(seed: u32) -> List<Move> {
+  var rng = random.new(seed)
+  var moves = List<Move>()
+  for _ in 0..season_days {
+    for _ in 0..rng.below(6) {
+      moves.push(:tend(Name.all[rng.below(Name.all.size)], Deed.all[rng.below(Deed.all.size)]))
+    }
+
+    moves.push(:end_day)
+  }
+
+  moves
+}
+
+// Sums up every morning of every hive in a hundred seasons.
+fn fingerprint() -> Text {
+  var told = ""
+  for seed in u32(0)..100 {
+    for kept in after(restless_season(seed), seed: seed).hives {
+      for bees in kept.recordings.map(day => day.morning) + [kept.bees] {
+        told += "{bees.workers.size} {bees.stores} {bees.temperature()} {bees.cell_age}"
+        for job in Job.all { told += " {bees.count(job)}" }
+        told += "\n"
+      }
+    }
+  }
+
+  codec.hex(sha256.sha256(told))[..16]
+}
+
+// A save is only a seed and some moves, so if this fails, players' seasons have been rewritten.
+test "seasons turn out as they did on the page that began them" {
+  set_time_limit(120s)
+  expect fingerprint() == "5c6219333a596531"
 }
