@@ -6,7 +6,7 @@ import ./rules/weather { season_days }
 
 var first_seed = random_seed()
 
-live diary = storage.slot("diary", Diary { seed: @first_seed })
+live diary = storage.slot("diary", Diary(@first_seed))
 pub live seed = @diary.value.seed
 pub live now = @diary.value.replay()
 
@@ -95,5 +95,5 @@ pub fn start(chosen_seed: u32) {
   end_day.stop()
   step_back()
   close_hive()
-  @diary.set(Diary { seed: chosen_seed })
+  @diary.set(Diary(chosen_seed))
 }

@@ -4,7 +4,8 @@ import random
 import test_tabs { BrowserTab, css, open_tab, wait }
 
 import ./audio/speaker { Clip, Speaker }
-import ./helpers { FakeSpeaker, hum_of, open_on_day, playing }
+import ./helpers { FakeSpeaker, hum_of, open_old_save_on_day, open_on_day, playing }
+import ./rules/rulebook
 import ./rules/season { Season }
 
 with test_tabs, Speaker = FakeSpeaker {}
@@ -72,9 +73,7 @@ fn Player.make(edit self, gesture: Gesture) {
     }
     :browse => for label in other_screens { @tab.click(label) }
     :reload => {
-      @tab.hide()
-      @tab.reload()
-      @tab.show()
+      helpers.reload(@tab)
       @at = none
     }
   }
@@ -96,7 +95,7 @@ fn play_along(gestures: [Gesture]) {
 
     // This outlasts a night and the longest roar.
     wait(6s)
-    expected = Diary { seed: helpers.seed, moves: player.asked }.replay()
+    expected = Diary(helpers.seed, moves: player.asked).replay()
     expect saved_season(player.tab) == expected
     hums: List<Clip> = if player.at is some(name) { [hum_of(expected.hive(name).bees)] } else { [] }
     expect playing() == hums
@@ -148,11 +147,11 @@ test "once the day has been ended, no control adds to it, and they all work agai
   for control in Control.all { player.press(way, control.label, control.shortcut) }
   player.press(way, "Look inside", "l")
   wait(1s)
-  expect saved_season(player.tab) == Diary { seed: helpers.seed, moves: player.asked }.replay()
+  expect saved_season(player.tab) == Diary(helpers.seed, moves: player.asked).replay()
 
   for control in Control.all { player.make(:use(control, way)) }
   player.make(:look_inside(way, true))
-  expect saved_season(player.tab) == Diary { seed: helpers.seed, moves: player.asked }.replay()
+  expect saved_season(player.tab) == Diary(helpers.seed, moves: player.asked).replay()
 }
 
 test "a tab that listens through the night loses nothing that another tab does" {
@@ -162,8 +161,27 @@ test "a tab that listens through the night loses nothing that another tab does" 
   for label in ["Listen to Alder", "Feed", "End the day"] { keeper.click(label) }
   listener.click("Listen to Bramble")
   wait(6s)
-  expected = Diary { seed: helpers.seed, moves: [:tend(:alder, :feed), :end_day] }.replay()
+  expected = Diary(helpers.seed, moves: [:tend(:alder, :feed), :end_day]).replay()
   for name in Name.all {
     expect saved_season(listener).hive(name) == expected.hive(name)
   }
+}
+
+test "a first visit begins under the newest rules" {
+  tab = open_tab("/")
+  tab.click("Listen to Alder")
+  expect saved_season(tab).rules == rulebook.newest
+}
+
+test "an old season keeps its rules to the harvest, and the next one has the newest" {
+  set_time_limit(120s)
+  tab = open_old_save_on_day(13)
+  for label in ["Listen to Alder", "Feed"] { tab.click(label) }
+  helpers.reload(tab)
+  for label in ["Season", "Skip to the harvest", "Leave them to it"] { tab.click(label) }
+  expect saved_season(tab).is_over() and saved_season(tab).rules == :first
+  tab.click("Season")
+  tab.click(each("Try this season again", "Start a new season"))
+  tab.click("Start again")
+  expect saved_season(tab).rules == rulebook.newest
 }

@@ -15,9 +15,16 @@ pub const seed: u32 = 5
 // Opens the page on the morning of a day, counting from 1, with nothing done so far.
 pub fn open_on_day(day: Int) -> BrowserTab { open_after(List.filled(day - 1, Move.end_day)) }
 
-pub fn open_after(moves: [Move]) -> BrowserTab {
+pub fn open_after(moves: [Move]) -> BrowserTab { open_save(json.encode(Diary(seed, moves: moves))) }
+
+// The same, from a save as the page wrote it under the first rules.
+pub fn open_old_save_on_day(day: Int) -> BrowserTab {
+  open_save(`{"seed":5,"moves":[` + List.filled(day - 1, `"end_day"`).join(",") + "]}")
+}
+
+pub fn open_save(text: Str) -> BrowserTab {
   tab = open_blank_tab()
-  tab.store(:local, "diary", json.encode(Diary { seed, moves }))
+  tab.store(:local, "diary", text)
   tab.visit("/")
   tab
 }
@@ -27,9 +34,16 @@ pub fn end_day(tab: BrowserTab) {
   wait(1s)
 }
 
+// A fake speaker can't be called from a page that's unloading, so this silences the page first.
+pub fn reload(tab: BrowserTab) {
+  tab.hide()
+  tab.reload()
+  tab.show()
+}
+
 // What's really in a hive when the page is opened on that day.
 pub fn colony_on_day(day: Int, name: Name) -> Colony {
-  Diary { seed, moves: List.filled(day - 1, Move.end_day) }.replay().hive(name).bees
+  Diary(seed, moves: List.filled(day - 1, Move.end_day)).replay().hive(name).bees
 }
 
 pub fn hum_of(bees: Colony) -> Clip { :hum(score.all_notes(Sound.of(bees))) }

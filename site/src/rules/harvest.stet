@@ -2,7 +2,8 @@
 import fields
 
 import ./colony { Colony }
-import ./season { Deed, Diary, Move, Name, Season }
+import ./rulebook { Rules }
+import ./season { Deed, Name, Season }
 import ./weather { season_days }
 
 const meals_per_jar = 150
@@ -21,8 +22,10 @@ pub fn jars_from(bees: Colony) -> Int {
 pub fn jars(now: Season) -> Int { Name.all.sum(name => jars_from(now.hive(name).bees)) }
 
 // What the same bees would have given in the same weather, with no keeper at all.
-pub fn jars_if_left_alone(seed: u32) -> Int {
-  jars(Diary { seed, moves: List.filled(season_days, Move.end_day) }.replay())
+pub fn jars_if_left_alone(seed: u32, rules: Rules) -> Int {
+  var alone = Season(seed, rules)
+  for _ in 0..season_days { alone.play(:end_day) }
+  jars(alone)
 }
 
 pub data Report {

@@ -3,10 +3,10 @@
 part of season
 
 // A season turns out the same with every listen and knock left out.
-pub fn listening_makes_no_difference(seed: u32, moves: [Move]) -> ProofOnly<Bool> {
+pub fn listening_makes_no_difference(seed: u32, rules: Rules, moves: [Move]) -> ProofOnly<Bool> {
   claim result
 
-  var heard = Season(seed)
+  var heard = Season(seed, rules)
   var unheard = copy heard
   for move in moves {
     // They agree after every move, and not only at the end.

@@ -4,6 +4,7 @@ import random
 
 import ./colony { Colony }
 import ./hive { Hive }
+import ./rulebook { Rules }
 import ./sound { Roar }
 import ./weather { Weather, season_days }
 
@@ -40,6 +41,7 @@ pub data Visit { deeds: List<Deed> = [], roar: Roar? = none }
 pub type Day = Int where 0 <= it <= season_days
 
 pub type Season {
+  pub readonly rules: Rules,
   pub readonly day: Day = 0,
   pub readonly syrup_left: Size = jars_of_syrup,
   pub readonly boxes_left: Size = spare_boxes,
@@ -53,7 +55,7 @@ pub type Season {
 
 // Each season has one prolific queen, one light larder and one sun trap, and they may fall to any
 // of the hives.
-pub fn Season.new(seed: u32) -> Season {
+pub fn Season.new(seed: u32, rules: Rules) -> Season {
   var rng = random.new(seed)
   forecast = weather.forecast(edit rng)
   eggs = rng.sample<Size>([9, 11, 14], 3)
@@ -67,7 +69,7 @@ pub fn Season.new(seed: u32) -> Season {
     weather: forecast[0],
   }))
 
-  Season { forecast, hives: [hives[0], hives[1], hives[2]] }
+  Season { rules, forecast, hives: [hives[0], hives[1], hives[2]] }
 }
 
 pub fn Season.hive(self, name: Name) -> read Hive { @hives[Int(name)] }
@@ -102,6 +104,8 @@ pub fn Season.refusal(self, name: Name, deed: Deed) -> Refusal? {
 
 // A move that isn't allowed does nothing.
 pub fn Season.play(edit self, move: Move) {
+  claim @rules == old @rules
+
   // Listening never changes a hive, and nor does a knock. They only add to the keeper's notes.
   claim if move is :tend(_, :listen | :knock) {
     identical(self, Season { ..old self, visits: @visits })
@@ -187,12 +191,27 @@ fn pass_night(edit hives: [Hive; 3], tomorrow: Weather) {
   for edit kept in hives { kept.pass_night(tomorrow) }
 }
 
-// All that has to be saved, since the same moves always lead to the same season.
-pub data Diary { seed: u32, moves: List<Move> = [] }
+// All that has to be saved, since the same moves always lead to the same season. Other
+// modules can neither choose a diary's rules nor change them.
+pub type Diary {
+  pub readonly seed: u32,
+  // The earliest saves name no rules.
+  pub readonly rules: Rules = :first,
+  pub moves: List<Move> = [],
+}
+
 pub Diary is Json
 
+pub fn Diary.new(seed: u32, take moves: List<Move> = []) -> Diary {
+  claim result.rules == rulebook.newest
+
+  Diary { seed, rules: rulebook.newest, moves }
+}
+
 pub fn Diary.replay(self) -> Season {
-  var season = Season(@seed)
+  claim result.rules == @rules
+
+  var season = Season(@seed, @rules)
   for move in @moves { season.play(move) }
   season
 }

@@ -4,7 +4,7 @@ import sha256
 import ./jobs { Job }
 import ./sound { Layer, Sound }
 
-fn after(moves: [Move], seed: u32 = 5) -> Season { Diary { seed, moves }.replay() }
+fn after(moves: [Move], seed: u32 = 5) -> Season { Diary(seed, moves: moves).replay() }
 
 fn is_only_listening(move: Move) -> Bool { move is :tend(_, :listen | :knock) }
 
@@ -93,7 +93,7 @@ fn deeds_by_ear(heard: Sound) -> List<Deed> {
 }
 
 fn kept_by_ear(seed: u32) -> Season {
-  var season = Season(seed)
+  var season = Season(seed, rulebook.newest)
   while not season.is_over() {
     for name in Name.all {
       for deed in deeds_by_ear(Sound.of(season.hive(name).bees)) { season.play(:tend(name, deed)) }
@@ -146,10 +146,10 @@ fn restless_season(seed: u32) -> List<Move> {
 }
 
 // Sums up every morning of every hive in a hundred seasons.
-fn fingerprint() -> Text {
+fn fingerprint(rules: Rules) -> Text {
   var told = ""
   for seed in u32(0)..100 {
-    for kept in after(restless_season(seed), seed: seed).hives {
+    for kept in Diary { seed, rules, moves: restless_season(seed) }.replay().hives {
       for bees in kept.recordings.map(day => day.morning) + [kept.bees] {
         told += "{bees.workers.size} {bees.stores} {bees.temperature()} {bees.cell_age}"
         for job in Job.all { told += " {bees.count(job)}" }
@@ -164,5 +164,13 @@ fn fingerprint() -> Text {
 // A save is only a seed and some moves, so if this fails, players' seasons have been rewritten.
 test "seasons turn out as they did on the page that began them" {
   set_time_limit(120s)
-  expect fingerprint() == "5c6219333a596531"
+  expect fingerprint(:first) == "5c6219333a596531"
+}
+
+test "a save is read with the rules that it names, and not at all if they're unknown" {
+  expect json.decode<Diary>(`{"seed":5}`).rules == :first
+  expect json.decode<Diary>(`{"seed":5,"rules":"first"}`).rules == :first
+  expect json.decode<Diary>(`{"seed":5,"rules":"second"}`).rules == :second
+  unknown = each(`"hundredth"`, `""`, "100", "null")
+  expect json.try_decode<Diary>(`{"seed":5,"rules":` + unknown + "}") is none
 }

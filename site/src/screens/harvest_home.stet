@@ -19,15 +19,14 @@ table verdict(has_swarmed: Bool, has_starved: Bool, has_looked: Bool) -> Str {
 
 pub view Honey(on.replay) {
   live jars = harvest.jars(game.now)
+  live jars_alone = harvest.jars_if_left_alone(game.seed, game.now.rules)
 
   <section class="panel honey" aria-label="The harvest">
     <h2>"{@jars.with_noun("jar", "jars")} of honey"</h2>
     <div class="shelf">
       for _ in 0..@jars { <Jar/> }
     </div>
-    <p class="muted">
-      "Left alone, these bees would have given {harvest.jars_if_left_alone(game.seed)}."
-    </p>
+    <p class="muted">"Left alone, these bees would have given {@jars_alone}."</p>
     <p class="verdict">
       {verdict(
         @reports.any(hive => hive.swarms > 0),

@@ -81,7 +81,7 @@ test "each recording has the roar of its own morning" {
   moves: List<Move> = [
     :tend(:alder, :feed), :tend(:alder, :knock), :end_day, :tend(:alder, :knock), :end_day,
   ]
-  alder = Diary { seed: helpers.seed, moves }.replay().hive(:alder)
+  alder = Diary(helpers.seed, moves: moves).replay().hive(:alder)
   tab = open_after(moves)
   tab.click("Recordings")
 
@@ -199,10 +199,11 @@ test "a knock and a mark belong to their own day and hive" {
 
 // This is what a tab finds when it wakes, or is gone back to, after play went on in another.
 fn find_season(tab: BrowserTab, days_ended: Size) {
-  tab.store(:local, "diary", json.encode(Diary {
-    seed: helpers.seed,
-    moves: List.filled(days_ended, Move.end_day),
-  }))
+  tab.store(
+    :local,
+    "diary",
+    json.encode(Diary(helpers.seed, moves: List.filled(days_ended, Move.end_day))),
+  )
 }
 
 test "the recordings are still there after another tab has begun a shorter season" {
@@ -291,7 +292,7 @@ test "whatever was done and in whatever order, a recording is what an early rise
   drawn = List.filled_by(2, _ => rng.sample(Deed.all, Deed.all.size))
   for deeds in drawn + drawn.map(order => order.reversed()) {
     moves = before + deeds.map(deed => Move.tend(name, deed)) + [Move.end_day]
-    tab.store(:local, "diary", json.encode(Diary { seed: helpers.seed, moves }))
+    tab.store(:local, "diary", json.encode(Diary(helpers.seed, moves: moves)))
     for label in ["Recordings", "{name.label}, day {day}"] { tab.click(label) }
     tab.click(css(".knock button"))
     expect impressions(tab) == at_dawn
