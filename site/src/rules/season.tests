@@ -174,3 +174,35 @@ test "a save is read with the rules that it names, and not at all if they're unk
   unknown = each(`"hundredth"`, `""`, "100", "null")
   expect json.try_decode<Diary>(`{"seed":5,"rules":` + unknown + "}") is none
 }
+
+fn hatched(bees: Colony) -> Int { bees.workers.count(worker => worker.age == 0) }
+
+// How many hatch in a hive that's left alone until that day, and how many workers it then has.
+fn brood_and_workers(name: Name, day: Int, deeds: [Deed]) -> (Int, Int) {
+  moves = List.filled(day - 1, Move.end_day) + deeds.map(deed => Move.tend(name, deed))
+  bees = after(moves + [Move.end_day]).hive(name).bees
+  (hatched(bees), bees.workers.size)
+}
+
+test "a look inside costs brood in a hive that's too hot and has nothing to gather" {
+  alder = after(List.filled(12, Move.end_day)).hive(:alder).bees
+  expect (alder.workers.size, alder.temperature(), alder.eggs_per_day) == (96, 37, 9)
+  expect brood_and_workers(:alder, 13, []) == (4, 100)
+  expect brood_and_workers(:alder, 13, [:open]) == (2, 98)
+}
+
+test "shade cures the heat, before a look or after it" {
+  expect brood_and_workers(:alder, 13, [:shade, :open]) == (4, 100)
+  expect brood_and_workers(:alder, 13, [:open, :shade]) == (4, 100)
+  expect brood_and_workers(:alder, 13, [:shade]) == (9, 105)
+}
+
+test "a look costs a hive that isn't too hot just one half" {
+  expect brood_and_workers(:clover, 13, []).1 == 184
+  expect brood_and_workers(:clover, 13, [:open]).1 == 178
+}
+
+test "hunger, heat and a look each take their half" {
+  expect brood_and_workers(:alder, 17, []) == (2, 101)
+  expect brood_and_workers(:alder, 17, [:open]) == (1, 100)
+}
