@@ -52,6 +52,9 @@ pub fn Colony.count(self, job: Job) -> Size { jobs.head_count(@workers, job) }
 // The workers who aren't due to die of old age tonight.
 pub spec fn young(workers: [Worker]) -> Int { jobs.ages(workers).count(age => age + 1 < lifespan) }
 
+// The workers who hatched last night.
+pub spec fn newborn(workers: [Worker]) -> Int { jobs.ages(workers).count(age => age == 0) }
+
 pub fn Colony.is_alive(self) -> Bool { not @workers.is_empty() }
 pub fn Colony.is_crowded(self) -> Bool { @count(:idling) >= crowd }
 pub fn Colony.is_hungry(self) -> Bool { @stores < 2 * @workers.size }
@@ -109,6 +112,7 @@ pub fn Colony.set_to_work(edit self) {
   claim identical(self, Colony { ..old self, workers: @workers })
   claim @workers.size == old @workers.size
   claim young(@workers) == old young(@workers)
+  claim newborn(@workers) == old newborn(@workers)
   claim if @was_opened { @count(:foraging) == 0 and @count(:dancing) == 0 }
 
   needs = @needs()

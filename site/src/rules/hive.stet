@@ -1,6 +1,7 @@
 // A colony, with a recording of each morning that it has lived through.
 import ./colony { Care, Colony }
 import ./night { Outcome }
+import ./rulebook { Rules }
 import ./sound { Sound }
 import ./weather { Weather }
 
@@ -72,7 +73,7 @@ pub fn Hive.receive(edit self, care: Care) {
   @bees.receive(care)
 }
 
-pub fn Hive.pass_night(edit self, tomorrow: Weather) {
+pub fn Hive.pass_night(edit self, tomorrow: Weather, rules: Rules) {
   // Today's recording is added, and no earlier one is touched.
   claim @recordings.size == old @recordings.size + 1
   claim identical(@recordings[..old @recordings.size], (old @recordings)[..])
@@ -87,7 +88,11 @@ pub fn Hive.pass_night(edit self, tomorrow: Weather) {
     @bees.stores <= max(old @bees.stores - old @bees.workers.size, 0)
   }
 
-  outcome = night.pass(edit @bees, @this_morning, tomorrow)
+  claim if @bees.is_alive() {
+    colony.newborn(@bees.workers) == night.eggs_hatched(old @bees, rules)
+  }
+
+  outcome = night.pass(edit @bees, @this_morning, tomorrow, rules)
   @recordings.push(Recording { morning: @this_morning, outcome })
   @this_morning = @bees
 }

@@ -1,8 +1,9 @@
 import ./examples { Example }
+import ./rulebook
 
 fn wait_nights(edit hive: Hive, nights: Int) {
   for _ in 0..nights {
-    hive.pass_night(Weather { bloom: :apple, sky: :cloud, air: 20 })
+    hive.pass_night(Weather { bloom: :apple, sky: :cloud, air: 20 }, rulebook.newest)
   }
 }
 

@@ -12,7 +12,7 @@ pub type Job =
   | foraging
 
 // A worker has one field for her job, so she can't have two jobs or none.
-pub data Worker { age: Int, job: Job = :nursing }
+pub data Worker { age: Size, job: Job = :nursing }
 
 pub spec fn ages(workers: [Worker]) -> [Int] { workers.map(worker => worker.age) }
 

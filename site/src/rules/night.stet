@@ -1,6 +1,7 @@
 // What becomes of a colony between one morning and the next.
 import ./colony { CellAge, Colony }
 import ./jobs { Worker }
+import ./rulebook { Rules }
 import ./weather { Weather }
 
 // A starving colony that falls below this many workers can't carry on.
@@ -8,7 +9,7 @@ const fewest_workers = 30
 
 pub data Outcome { gathered: Int, starved: Size, has_swarmed: Bool }
 
-pub fn pass(edit bees: Colony, morning: Colony, tomorrow: Weather) -> Outcome {
+pub fn pass(edit bees: Colony, morning: Colony, tomorrow: Weather, rules: Rules) -> Outcome {
   spec survivors = old bees.workers.size - result.starved
 
   claim result.has_swarmed == (old bees.cell_age == colony.swarming_age and survivors > 0)
@@ -25,9 +26,13 @@ pub fn pass(edit bees: Colony, morning: Colony, tomorrow: Weather) -> Outcome {
   claim result.has_swarmed or bees.workers.size >= old colony.young(bees.workers) - result.starved
   claim result.starved == 0 or old bees.stores < old bees.workers.size
 
+  claim if bees.is_alive() {
+    colony.newborn(bees.workers) == eggs_hatched(old bees, rules)
+  }
+
   gathered = gathering(bees)
   are_cells_ripe = bees.cell_age == colony.swarming_age
-  eggs = eggs_hatched(bees)
+  eggs = eggs_hatched(bees, rules)
   bees.cell_age = next_cell_age(morning, bees)
   bees.stores += gathered
   starved = eat(edit bees)
@@ -47,7 +52,7 @@ fn gathering(bees: Colony) -> Int {
 }
 
 // Hunger costs half the brood, and so does a nest that's too hot or too cold.
-fn eggs_hatched(bees: Colony) -> Size {
+pub fn eggs_hatched(bees: Colony, _rules: Rules) -> Size {
   var eggs = bees.eggs_per_day
   if bees.is_hungry() { eggs /= 2 }
   if bees.temperature() != colony.ideal_temperature { eggs /= 2 }
@@ -86,6 +91,7 @@ fn swarm(edit bees: Colony) {
 
 fn grow_older(edit workers: List<Worker>, hatched: Size) {
   claim workers.size == old colony.young(workers) + hatched
+  claim colony.newborn(workers) == hatched
 
   for edit worker in workers { worker.age += 1 }
   workers.retain(worker => worker.age < colony.lifespan)

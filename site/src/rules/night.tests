@@ -1,10 +1,11 @@
 import ./examples { Example }
+import ./rulebook
 
 const downpour = Weather { bloom: :gap, sky: :rain, air: 20 }
 
 fn overnight(morning: Colony) -> (Colony, Outcome) {
   var bees = copy morning
-  outcome = pass(edit bees, morning, morning.weather)
+  outcome = pass(edit bees, morning, morning.weather, rulebook.newest)
   (bees, outcome)
 }
 

@@ -4,11 +4,13 @@ import random
 
 import ./colony { Colony }
 import ./hive { Hive }
+import ./night
 import ./rulebook { Rules }
 import ./sound { Roar }
 import ./weather { Weather, season_days }
 
 part listening
+part looking
 
 pub const jars_of_syrup = 3
 pub const spare_boxes = 4
@@ -137,6 +139,15 @@ pub fn Season.play(edit self, move: Move) {
       and identical(morning_of(@hive(name), old @day), old @hive(name).this_morning)
   }
 
+  // Each night's brood goes by the season's own rules.
+  claim if move == :end_day and not old @is_over() {
+    every name: Name {
+      not @hive(name).bees.is_alive()
+        or colony.newborn(@hive(name).bees.workers)
+          == night.eggs_hatched(old @hive(name).bees, @rules)
+    }
+  }
+
   match move {
     :tend(name, deed) => if @refusal(name, deed) is none { @tend(name, deed) }
     :end_day => if not @is_over() { @end_day() }
@@ -184,11 +195,11 @@ fn move_parasol(edit hives: [Hive; 3], to: Int) {
 fn Season.end_day(edit self) {
   tomorrow = @weather_on(@day + 1)
   @day += 1
-  pass_night(edit @hives, tomorrow)
+  pass_night(edit @hives, tomorrow, @rules)
 }
 
-fn pass_night(edit hives: [Hive; 3], tomorrow: Weather) {
-  for edit kept in hives { kept.pass_night(tomorrow) }
+fn pass_night(edit hives: [Hive; 3], tomorrow: Weather, rules: Rules) {
+  for edit kept in hives { kept.pass_night(tomorrow, rules) }
 }
 
 // All that has to be saved, since the same moves always lead to the same season. Other

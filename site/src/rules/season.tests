@@ -175,13 +175,13 @@ test "a save is read with the rules that it names, and not at all if they're unk
   expect json.try_decode<Diary>(`{"seed":5,"rules":` + unknown + "}") is none
 }
 
-fn hatched(bees: Colony) -> Int { bees.workers.count(worker => worker.age == 0) }
+fn newborn(bees: Colony) -> Int { bees.workers.count(worker => worker.age == 0) }
 
 // How many hatch in a hive that's left alone until that day, and how many workers it then has.
 fn brood_and_workers(name: Name, day: Int, deeds: [Deed]) -> (Int, Int) {
   moves = List.filled(day - 1, Move.end_day) + deeds.map(deed => Move.tend(name, deed))
   bees = after(moves + [Move.end_day]).hive(name).bees
-  (hatched(bees), bees.workers.size)
+  (newborn(bees), bees.workers.size)
 }
 
 test "a look inside costs brood in a hive that's too hot and has nothing to gather" {
@@ -205,4 +205,47 @@ test "a look costs a hive that isn't too hot just one half" {
 test "hunger, heat and a look each take their half" {
   expect brood_and_workers(:alder, 17, []) == (2, 101)
   expect brood_and_workers(:alder, 17, [:open]) == (1, 100)
+}
+
+fn next_morning(dawn: Season, moves: [Move], name: Name) -> Colony {
+  var season = copy dawn
+  for move in moves { season.play(move) }
+  season.play(:end_day)
+  season.hive(name).bees
+}
+
+// The proof is of a look that's the day's last deed.
+test "whatever is done before it or after it, a look halves that night's brood" {
+  set_time_limit(120s)
+  seed = u32(each(0..20))
+  var season = Season(seed, rulebook.newest)
+  var today = List<Move>()
+  for next in restless_season(seed) {
+    if next != :end_day {
+      today.push(next)
+      continue
+    }
+
+    for name in Name.all {
+      look = Move.tend(name, :open)
+      at_dawn = season.hive(name).bees
+      is_starving = at_dawn.stores < at_dawn.workers.size
+      others = today.filter(move => move != look)
+      half = newborn(next_morning(season, others, name)) / 2
+      for at in 0..=others.size {
+        bees = next_morning(season, others[..at] + [look] + others[at..], name)
+        expect newborn(bees) == half or (not bees.is_alive() and is_starving)
+      }
+    }
+
+    for move in today + [next] { season.play(move) }
+    today.clear()
+  }
+}
+
+test "a look can be the end of a starving colony, and then none of its brood hatches" {
+  look: List<Move> = [:tend(:alder, :open), :end_day]
+  dawn = after(look + look + look)
+  expect newborn(next_morning(dawn, [], :alder)) == 4
+  expect not next_morning(dawn, [:tend(:alder, :open)], :alder).is_alive()
 }
