@@ -59,6 +59,7 @@ pub fn Colony.is_alive(self) -> Bool { not @workers.is_empty() }
 pub fn Colony.is_crowded(self) -> Bool { @count(:idling) >= crowd }
 pub fn Colony.is_hungry(self) -> Bool { @stores < 2 * @workers.size }
 pub fn Colony.is_hot(self) -> Bool { @temperature() > ideal_temperature }
+pub fn Colony.is_hot_when_shut(self) -> Bool { Colony { ..self, was_opened: false }.is_hot() }
 
 // A young queen doesn't outlive the workers who feed her.
 pub fn Colony.piping_queens(self) -> Size {

@@ -51,11 +51,14 @@ fn gathering(bees: Colony) -> Int {
   (bees.count(:foraging) + 2 * bees.count(:dancing)) * bees.weather.nectar()
 }
 
-// Hunger costs half the brood, and so does a nest that's too hot or too cold.
-pub fn eggs_hatched(bees: Colony, _rules: Rules) -> Size {
+// Hunger, heat and a chill each cost half the brood. Lifting the roof is no cure for heat, except
+// under the first rules, where an opened hive suffers only the chill.
+pub fn eggs_hatched(bees: Colony, rules: Rules) -> Size {
+  is_overheated = if rules == :first { bees.is_hot() } else { bees.is_hot_when_shut() }
   var eggs = bees.eggs_per_day
   if bees.is_hungry() { eggs /= 2 }
-  if bees.temperature() != colony.ideal_temperature { eggs /= 2 }
+  if is_overheated { eggs /= 2 }
+  if bees.was_opened { eggs /= 2 }
   eggs
 }
 

@@ -164,7 +164,11 @@ fn fingerprint(rules: Rules) -> Text {
 // A save is only a seed and some moves, so if this fails, players' seasons have been rewritten.
 test "seasons turn out as they did on the page that began them" {
   set_time_limit(120s)
-  expect fingerprint(:first) == "5c6219333a596531"
+  rules = each(Rules.all)
+  expect fingerprint(rules) == match rules {
+    :first => "5c6219333a596531"
+    :second => "7f9041b3d3ed0b74"
+  }
 }
 
 test "a save is read with the rules that it names, and not at all if they're unknown" {

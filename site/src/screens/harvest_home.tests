@@ -1,7 +1,7 @@
-import test_tabs { css, role }
+import test_tabs { BrowserTab, css, role }
 
 import ../audio/speaker { Speaker }
-import ../helpers { FakeSpeaker, end_day, open_after, open_on_day, playing }
+import ../helpers { FakeSpeaker, end_day, open_after, open_old_save_on_day, open_on_day, playing }
 import ../rules/season { Move }
 
 with test_tabs, Speaker = FakeSpeaker {}
@@ -92,4 +92,26 @@ test "a season that was saved before still turns out as it did" {
   for label in ["Season", "Skip to the harvest", "Leave them to it"] { tab.click(label) }
   expect tab.texts(css("tbody tr"))
     == ["Alder 7 130 0 0 6 0", "Bramble 11 220 0 0 5 1", "Clover 9 164 1 0 1 0"]
+}
+
+// Looks inside Alder on day 13. Returns its workers on day 14, and at the harvest.
+fn alder_after_a_look(tab: BrowserTab) -> (Text, Text) {
+  expect tab.is_visible("Day 13 of 24")
+  for label in ["Listen to Alder", "Look inside", "Close the hive"] { tab.click(label) }
+  end_day(tab)
+  helpers.reload(tab)
+  for label in ["Season", "Skip to the harvest", "Leave them to it"] { tab.click(label) }
+  expect tab.is_visible("Left alone, these bees would have given 11.")
+  at_harvest = tab.texts(css("tbody tr"))[0].words().list()[2]
+  for label in ["Recordings", "Alder, day 14"] { tab.click(label) }
+  (tab.texts(css(".vitals dd"))[0], at_harvest)
+}
+
+test "a look at a hot hive is free in an old season, but not when it's tried again" {
+  set_time_limit(120s)
+  tab = open_old_save_on_day(13)
+  expect alder_after_a_look(tab) == ("100", "80")
+  for label in ["Apiary", "Season", "Try this season again", "Start again"] { tab.click(label) }
+  for _ in 0..12 { end_day(tab) }
+  expect alder_after_a_look(tab) == ("98", "79")
 }
