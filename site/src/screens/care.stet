@@ -4,6 +4,7 @@ import widgets/toasts
 
 import ../game
 import ../rules/season { Deed, Name, Refusal }
+import ./vocabulary { price_of_a_look }
 
 table excuse(refusal: Refusal) -> Str {
   :season_over    => "The season is over"
@@ -48,6 +49,9 @@ view DeedButton(label: Str, icon: icons.Drawing, tip: Str, note: Str, refusal: R
 }
 
 pub view CareButtons(name: Name) {
+  live bees = game.now.hive(name).bees
+  live price = price_of_a_look(game.now.rules)
+
   <div class="deeds">
     <DeedButton
       label="Feed"
@@ -76,12 +80,14 @@ pub view CareButtons(name: Name) {
     <DeedButton
       label="Look inside"
       icon={icons.eye}
-      tip="For toots, or when you have to know. It chills the hive."
+      tip="For toots, or when you have to know. It chills the hive, and costs {@price.in_full}."
       note={
-        if game.now.hive(name).bees.was_opened {
+        if not @bees.is_alive() {
+          "{excuse(:no_bees)}"
+        } else if @bees.was_opened {
           "Already chilled today"
         } else {
-          "Costs a day's forage"
+          "Costs {@price.in_brief}"
         }
       }
       refusal={none}

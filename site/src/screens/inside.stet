@@ -5,13 +5,16 @@ import widgets/dialog
 import ../game
 import ../pictures/comb { Comb }
 import ../rules/colony { Colony }
+import ../rules/rulebook { Rules }
 import ../rules/season { Name }
 import ./truth { RollCall, Tally, Vitals }
+import ./vocabulary { price_of_a_look }
 
 // Lifting the roof lets the heat out, so this tells how things stood before that.
-fn findings(morning: Colony) -> Text {
+fn findings(morning: Colony, rules: Rules) -> Text {
   if not morning.is_alive() { return "There's nothing here but empty comb." }
-  "This morning the colony was {truth.diagnosis(morning)}. Now it's chilled, and won't forage today."
+  price = price_of_a_look(rules).in_full
+  "This morning the colony was {truth.diagnosis(morning)}. Now it's chilled, which costs {price}."
 }
 
 pub view Inside(name: Name) {
@@ -20,7 +23,7 @@ pub view Inside(name: Name) {
 
   <dialog.Dialog class="inside" aria-label="Inside {name.label}" on.close={game.close_hive()}>
     <h2>"Inside {name.label}"</h2>
-    <p class="muted">{findings(game.now.hive(name).this_morning)}</p>
+    <p class="muted">{findings(game.now.hive(name).this_morning, game.now.rules)}</p>
     <div class="findings">
       <div><Comb bees={@bees}/><Vitals bees={@bees}/></div>
       <RollCall bees={@bees}>

@@ -1,7 +1,8 @@
 import test_tabs { css, open_tab, role, wait }
 
 import ../audio/speaker { Speaker }
-import ../helpers { FakeSpeaker, end_day, open_on_day }
+import ../helpers { FakeSpeaker, end_day, open_after, open_old_save_on_day, open_on_day }
+import ../rules/season { Move }
 
 with test_tabs, Speaker = FakeSpeaker {}
 
@@ -60,4 +61,36 @@ test "a look that's asked for after the day has been ended doesn't cost that day
   tab.click("Recordings")
   tab.click("Bramble, day 9")
   expect tab.has_text(css(".story"), "You listened.")
+}
+
+test "wherever the page tells what a look costs, it goes by the season's own rules" {
+  (tab, note, price) = if each(true, false) {
+    (
+      open_on_day(13),
+      "Costs a day's forage and half the brood",
+      "a day's foraging and half the night's brood",
+    )
+  } else {
+    (
+      open_old_save_on_day(13),
+      "Costs a day's forage",
+      "a day's foraging, and half the night's brood unless heat takes that anyway",
+    )
+  }
+
+  expect tab.has_text(css(".invitation"), "costs {price}, so you keep")
+  tab.click("Listen to Alder")
+  expect tab.attribute("Look inside", "aria-description") == note
+  expect (tab.attribute("Look inside", "data-tip") else "").ends_with("costs {price}.")
+  tab.click("Look inside")
+  expect tab.has_text(role(:dialog), "Now it's chilled, which costs {price}.")
+  tab.click("Close the hive")
+  expect tab.attribute("Look inside", "aria-description") == "Already chilled today"
+}
+
+test "a look inside a dead hive isn't said to cost anything" {
+  look: List<Move> = [:tend(:alder, :open), :end_day]
+  tab = open_after(look + look + look + look)
+  tab.click("Listen to Alder")
+  expect tab.attribute("Look inside", "aria-description") == "There are no bees"
 }

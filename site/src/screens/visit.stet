@@ -9,6 +9,7 @@ import ./care { CareButtons }
 import ./inside { Inside }
 import ./knock { Answer }
 import ./turntable { AidChooser, Turntable }
+import ./vocabulary { price_of_a_look }
 
 pub view Visit(name: Name) {
   live bees = game.now.hive(name).bees
@@ -44,8 +45,9 @@ pub view Invitation() {
     <Icon name={icons.ear}/>
     <h2>"Press your ear to a hive"</h2>
     <p>
-      "Opening a hive chills it and costs a day's foraging, so you keep yours by ear. Every sound in "
-      "the hum is made by bees at work. Bring all three colonies through to the honey harvest."
+      "Opening a hive chills it and costs {price_of_a_look(game.now.rules).in_full}, so you keep "
+      "yours by ear. Every sound in the hum is made by bees at work. Bring all three colonies "
+      "through to the honey harvest."
     </p>
     <dl>
       <div class="begging"><dt>"Falling whimpers"</dt><dd>"They're hungry. Feed them."</dd></div>
