@@ -14,6 +14,7 @@ import ./screens/ear_test { EarTest }
 import ./screens/field_guide { FieldGuide }
 import ./screens/inside
 import ./screens/keys { KeysHelp }
+import ./screens/lost_season { LostSeason }
 import ./screens/recordings { Recordings }
 import ./screens/season_menu { SeasonMenu }
 
@@ -89,6 +90,7 @@ view Page() {
       </tabs.Tabs>
       <div class="tools"><Volume/><KeysHelp/><SeasonMenu/></div>
     </header>
+    <LostSeason/>
     <main>
       <tabs.Panel id="screens" class="screen">
         match @screen {

@@ -10,6 +10,20 @@ live diary = storage.slot("diary", Diary(@first_seed))
 pub live seed = @diary.value.seed
 pub live now = @diary.value.replay()
 
+// Her first move replaces a save that can't be read, and the news of it has to outlast that.
+pub var is_telling_of_loss = false
+
+task notice_loss {
+  // A tab that already has a season keeps it, whatever another saves, so that one has lost nothing.
+  run while @diary.is_unreadable and @diary.found is none
+
+  // A screen reader announces an alert that's added to a page, but may not one that comes with it.
+  await next_draw()
+  @is_telling_of_loss = true
+}
+
+pub fn dismiss_loss() { @is_telling_of_loss = false }
+
 // The hive that the keeper's ear is against.
 pub var keeper_at: Name? = none
 
@@ -95,5 +109,10 @@ pub fn start(chosen_seed: u32) {
   end_day.stop()
   step_back()
   close_hive()
+  dismiss_loss()
+
+  // A slot only saves a value that has changed, so trying an unplayed season again would leave the
+  // unread text in place, and the notice would come back.
+  if @diary.is_unreadable { @diary.set(Diary(chosen_seed +% 1)) }
   @diary.set(Diary(chosen_seed))
 }
