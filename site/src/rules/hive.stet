@@ -88,6 +88,7 @@ pub fn Hive.pass_night(edit self, tomorrow: Weather, rules: Rules) {
     @bees.stores <= max(old @bees.stores - old @bees.workers.size, 0)
   }
 
+  // The night's brood goes by the colony as the keeper left it.
   claim if @bees.is_alive() {
     colony.newborn(@bees.workers) == night.eggs_hatched(old @bees, rules)
   }

@@ -251,7 +251,7 @@ test "at a hive or a recording, the hum and the knock get just the help that's c
 }
 
 test "a colony that was hungry in the morning doesn't replay a well-fed roar" {
-  tab = open_on_day(1)
+  tab = if each(true, false) { open_on_day(1) } else { helpers.open_old_save_on_day(1) }
   for label in ["Listen to Alder", "Feed", "Knock once"] { tab.click(label) }
   expect playing() is [_, roar] and roar == :knock(7, 1.0)
   wait(2s)
