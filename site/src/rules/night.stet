@@ -26,6 +26,7 @@ pub fn pass(edit bees: Colony, morning: Colony, tomorrow: Weather, rules: Rules)
   claim result.has_swarmed or bees.workers.size >= old colony.young(bees.workers) - result.starved
   claim result.starved == 0 or old bees.stores < old bees.workers.size
 
+  // The brood goes by the colony as it was before it gathered or ate.
   claim if bees.is_alive() {
     colony.newborn(bees.workers) == eggs_hatched(old bees, rules)
   }
