@@ -47,6 +47,7 @@ p { margin: 0 }
 .begging { --tint: #ff6b5e }
 .fanning { --tint: #63dbe0 }
 .rearing { --tint: #ff8fd0 }
+.searching { --tint: #2fe0a0 }
 .guarding { --tint: #9c9488 }
 
 /* Toasts sit over the sky, where they cover no buttons. */

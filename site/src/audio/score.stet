@@ -6,12 +6,13 @@ import ../rules/sound { Layer, Sound }
 
 pub const loop_seconds = 6.0
 
-// How a layer's notes sound. `spread` and `glide` are fractions of the pitch. A `brightness` near 0
-// is a pure tone and one near 1 is a rasp, and none is a rush of air.
+// How a layer's notes sound. `spread`, `glide` and `waver` are fractions of the pitch. A
+// `brightness` near 0 is a pure tone and one near 1 is a rasp, and none is a rush of air.
 pub data Timbre {
   pitch: F64,
   spread: F64,
   glide: F64 = 0.0,
+  waver: F64 = 0.0,
   seconds: F64,
   gain: F64,
   brightness: F64?,
@@ -19,15 +20,16 @@ pub data Timbre {
 
 // Each layer has a register and a rhythm of its own, so that it can be picked out of the rest.
 pub table timbre(layer: Layer) -> Timbre {
-  :idling   => Timbre { pitch: 74.0, spread: 0.05, seconds: 2.4, gain: 0.11, brightness: 0.82 }
-  :warming  => Timbre { pitch: 131.0, spread: 0.04, seconds: 2.0, gain: 0.1, brightness: 0.7 }
-  :nursing  => Timbre { pitch: 196.0, spread: 0.008, seconds: 4.0, gain: 0.05, brightness: 0.45 }
-  :foraging => Timbre { pitch: 280.0, spread: 0.06, glide: -0.22, seconds: 0.8, gain: 0.03, brightness: 0.7 }
-  :dancing  => Timbre { pitch: 392.0, spread: 0.02, seconds: 0.55, gain: 0.06, brightness: 0.55 }
-  :piping   => Timbre { pitch: 570.0, spread: 0.08, glide: 0.04, seconds: 2.8, gain: 0.12, brightness: 0.32 }
-  :begging  => Timbre { pitch: 950.0, spread: 0.08, glide: -0.34, seconds: 0.32, gain: 0.1, brightness: 0.15 }
-  :fanning  => Timbre { pitch: 1750.0, spread: 0.12, seconds: 2.6, gain: 0.035, brightness: none }
-  :rearing  => Timbre { pitch: 3000.0, spread: 0.08, seconds: 0.33, gain: 0.2, brightness: 0.1 }
+  :idling    => Timbre { pitch: 74.0, spread: 0.05, seconds: 2.4, gain: 0.11, brightness: 0.82 }
+  :warming   => Timbre { pitch: 131.0, spread: 0.04, seconds: 2.0, gain: 0.1, brightness: 0.7 }
+  :nursing   => Timbre { pitch: 196.0, spread: 0.008, seconds: 4.0, gain: 0.05, brightness: 0.45 }
+  :foraging  => Timbre { pitch: 280.0, spread: 0.06, glide: -0.22, seconds: 0.8, gain: 0.03, brightness: 0.7 }
+  :dancing   => Timbre { pitch: 392.0, spread: 0.02, seconds: 0.55, gain: 0.06, brightness: 0.55 }
+  :piping    => Timbre { pitch: 570.0, spread: 0.08, glide: 0.04, seconds: 2.8, gain: 0.12, brightness: 0.32 }
+  :begging   => Timbre { pitch: 950.0, spread: 0.08, glide: -0.34, seconds: 0.32, gain: 0.1, brightness: 0.15 }
+  :fanning   => Timbre { pitch: 1750.0, spread: 0.12, seconds: 2.6, gain: 0.035, brightness: none }
+  :rearing   => Timbre { pitch: 3000.0, spread: 0.08, seconds: 0.33, gain: 0.2, brightness: 0.1 }
+  :searching => Timbre { pitch: 235.0, spread: 0.015, waver: 0.09, seconds: 3.0, gain: 0.13, brightness: 0.35 }
 }
 
 // The `voice`th of a layer's `voices`, counting from 0.
@@ -76,12 +78,16 @@ pub fn Note.pitches(self) -> (F64, F64) {
   (middle * (1.0 - glide / 2.0), middle * (1.0 + glide / 2.0))
 }
 
+// What a wavering pitch is multiplied by when the loop is at `time`. All the voices rise and fall
+// together, or they'd blur into one steady chord.
+pub fn wavering(waver: F64, time: F64) -> F64 { 1.0 + waver * (tau * 2.5 * time).sin() }
+
 // How loud a note is, from 0 to 1, when it's `progress` of the way through and the loop is at
 // `time`. Throbs and shivers go by the loop's time, so that the whole colony keeps together.
 pub fn loudness(layer: Layer, progress: F64, time: F64) -> F64 {
   swell = (pi * progress).sin()
   match layer {
-    :nursing | :fanning | :begging => swell
+    :nursing | :fanning | :begging | :searching => swell
     :foraging => swell * swell
     :idling => swell * (0.3 + 0.7 * pulse(1.5 * time))
     :warming => swell * pulse(7.0 * time)

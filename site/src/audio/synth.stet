@@ -55,7 +55,7 @@ fn resonate(edit points: List<F64>, points_per_cycle: F64) {
 fn samples_in(seconds: F64) -> Size { (seconds * rate).to_int_clamped(0, 60 * sample_rate) }
 
 // A stretch of one wave, which glides from one pitch to another.
-data Tone { start: F64, seconds: F64, pitches: (F64, F64) }
+data Tone { start: F64, seconds: F64, pitches: (F64, F64), waver: F64 = 0.0 }
 
 // `gain_at` is given how far through the tone it is, from 0 to 1. A tone that runs past the end of
 // the mix comes round to its start, so that a loop has no seam.
@@ -66,7 +66,8 @@ fn add_tone(edit mix: List<F64>, wave: Wave, tone: Tone, gain_at: fn(F64) -> F64
   var at = samples_in(tone.start), phase = (tone.start * 7919.0).floor_mod(1.0) * size, gain = 0.0
   for block in 0..=blocks {
     progress = F64(block) / F64(blocks)
-    stride = (from + (to - from) * progress) / rate * size / wave.cycles
+    bend = score.wavering(tone.waver, tone.start + progress * tone.seconds)
+    stride = (from + (to - from) * progress) * bend / rate * size / wave.cycles
     ramp = ((if block == blocks { 0.0 } else { gain_at(progress) }) - gain) / F64(block_size)
     for _ in 0..block_size {
       if at >= mix.size { at = 0 }
@@ -80,14 +81,14 @@ fn add_tone(edit mix: List<F64>, wave: Wave, tone: Tone, gain_at: fn(F64) -> F64
 
 fn add_layer(edit mix: List<F64>, layer: Layer, notes: [Note]) {
   if notes.is_empty() { return }
-  score.Timbre { seconds, gain, brightness, .. } = score.timbre(layer)
+  score.Timbre { seconds, gain, brightness, waver, .. } = score.timbre(layer)
   wave = if brightness is some(amount) { buzz(amount) } else { rush() }
   for note in notes {
     start = note.start()
     add_tone(
       edit mix,
       wave,
-      Tone { start, seconds, pitches: note.pitches() },
+      Tone { start, seconds, pitches: note.pitches(), waver },
       progress => gain * score.loudness(layer, progress, start + progress * seconds),
     )
   }

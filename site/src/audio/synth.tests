@@ -38,7 +38,7 @@ test "an empty hive makes no sound at all" {
 
 // Where each layer belongs, in hertz. These are written out, so that a slip in the score is
 // noticed.
-const registers = [74.0, 131.0, 196.0, 280.0, 392.0, 570.0, 950.0, 1750.0, 3000.0]
+const registers = [74.0, 131.0, 196.0, 280.0, 392.0, 570.0, 950.0, 1750.0, 3000.0, 235.0]
 
 test "one voice of any layer can be heard, and is loudest in its own register" {
   layer = each(Layer.all)
@@ -76,10 +76,41 @@ test "hunger, heat and swarming are each loud in a register where the others are
   }
 }
 
+test "the moan, the growl and the whimpers are each loud where the other two are quiet" {
+  examples = [Example.queenless, Example.crowded, Example.hungry]
+  hums = examples.map(example => hum_of(example.colony()))
+  for own, pitch in [235.0, 74.0, 950.0] {
+    powers = hums.map(samples => power_near(samples, pitch))
+    expect powers.count(other => 4.0 * other > powers[own]) == 1
+  }
+}
+
+// The pitch of each tenth of a second in the middle of one note, by counting its cycles.
+fn pitches_along(layer: Layer) -> List<Int> {
+  note = Note { layer, voice: 0, voices: 1 }
+  samples = hum([note])
+  List.filled_by(12, tenth => {
+    from = samples_in(note.start() + 0.6) + tenth * sample_rate / 10
+    rises = List
+      .filled_by(sample_rate / 10, at => from + at)
+      .filter(at => samples[at] < 0.0 <= samples[at + 1])
+    (rises.size - 1) * sample_rate / (rises[rises.size - 1] - rises[0])
+  })
+}
+
+test "the moan's pitch keeps rising and falling, and the nurses' beside it is steady" {
+  (moan, steady) = (pitches_along(:searching), pitches_along(:nursing))
+  for waver in moan.chunks(4) {
+    expect waver.any(pitch => pitch < 225) and waver.any(pitch => pitch > 245)
+  }
+
+  expect steady.all(pitch => (pitch - steady[0]).abs() <= 1)
+}
+
 test "more bees at a job make its layer louder" {
   job = each(
     Job.idling, Job.begging, Job.fanning, Job.warming, Job.rearing, Job.dancing, Job.foraging,
-    Job.nursing,
+    Job.nursing, Job.searching,
   )
   empty = Example.content.colony(size: 0)
   (few, many) = (hum_of(joined_by(empty, 1, job)), hum_of(joined_by(empty, 48, job)))

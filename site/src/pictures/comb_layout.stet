@@ -29,6 +29,7 @@ const stations: List<(Job, Int, Int)> = [
   (:rearing, 2, 100),
   (:guarding, 24, 100),
   (:nursing, 11, 45),
+  (:searching, 11, 45),
   (:warming, 11, 45),
   (:begging, 1, 0),
   (:dancing, 19, 100),

@@ -7,4 +7,4 @@
 .tinted .notes { fill: var(--tint) }
 
 /* These layers' notes overlap, so each is faint and they build up. */
-.nursing, .fanning, .idling, .warming { fill-opacity: 0.36 }
+.nursing, .fanning, .idling, .warming, .searching { fill-opacity: 0.36 }

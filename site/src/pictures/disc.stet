@@ -7,7 +7,12 @@ import ../rules/sound { Layer, Sound }
 const steps_per_note = 90
 const half_width = 4.6
 
-fn radius_of(pitch: F64) -> F64 { 44.0 + 17.6 * (pitch / 74.0).log2() }
+// The rings are evenly spaced, since the moan's pitch is too near its neighbors' to keep them
+// apart.
+fn ring_of(layer: Layer) -> F64 {
+  lower = Layer.all.count(other => score.timbre(other).pitch < score.timbre(layer).pitch)
+  34.0 + 11.5 * F64(lower)
+}
 
 fn point(time: F64, radius: F64) -> Text {
   angle = tau * time / score.loop_seconds
@@ -17,11 +22,13 @@ fn point(time: F64, radius: F64) -> Text {
 // A ribbon that follows the note's pitch, and is as wide as the note is loud.
 fn outline(note: Note) -> Text {
   (from, to) = note.pitches()
+  (timbre, ring) = (score.timbre(note.layer), ring_of(note.layer))
   var outer = List<Text>(), inner = List<Text>()
   for step in 0..steps_per_note {
     progress = F64(step) / F64(steps_per_note)
-    time = note.start() + progress * score.timbre(note.layer).seconds
-    radius = radius_of(from + (to - from) * progress)
+    time = note.start() + progress * timbre.seconds
+    pitch = (from + (to - from) * progress) * score.wavering(timbre.waver, time)
+    radius = ring + 17.6 * (pitch / timbre.pitch).log2()
     reach = half_width * score.loudness(note.layer, progress, time)
     outer.push(point(time, radius + reach))
     inner.push(point(time, radius - reach))
@@ -35,7 +42,7 @@ pub view Disc(heard: Sound?, is_tinted: Bool) {
   <svg viewBox="-150 -150 300 300" aria-hidden="true" class="disc" class.tinted={is_tinted}>
     <circle class="vinyl" r="150"/>
     for layer in Layer.all {
-      <circle class="groove" r={radius_of(score.timbre(layer).pitch)}/>
+      <circle class="groove" r={ring_of(layer)}/>
       <g class="notes {layer.name}">
         if heard is some(sound) {
           for note in score.notes(sound, layer) key note.voice { <path d={outline(note)}/> }

@@ -4,6 +4,7 @@ test "time runs clockwise from the top, as the needle does" {
 }
 
 test "each layer has a ring of its own, between the hub and the rim" {
-  radii = [17.0] + Layer.all.map(layer => radius_of(score.timbre(layer).pitch)) + [150.0]
+  rising = Layer.all.sorted_by(layer => score.timbre(layer).pitch.to_int_clamped())
+  radii = [17.0] + rising.map(ring_of) + [150.0]
   for ring in 1..radii.size { expect radii[ring] > radii[ring - 1] + 8.0 }
 }

@@ -26,6 +26,8 @@ const opening_chill = 6
 pub type Boxes = Int where 1 <= it <= max_boxes
 pub type CellAge = Int where 0 <= it <= swarming_age
 
+pub type Queen = laying | gone
+
 pub data Colony {
   // The youngest come first.
   workers: List<Worker>,
@@ -36,6 +38,7 @@ pub data Colony {
   sun_trap: Int,
   weather: Weather,
   boxes: Boxes = 2,
+  queen: Queen = :laying,
   // This is 0 while there are no queen cells.
   cell_age: CellAge = 0,
   is_shaded: Bool = false,
@@ -56,6 +59,7 @@ pub spec fn young(workers: [Worker]) -> Int { jobs.ages(workers).count(age => ag
 pub spec fn newborn(workers: [Worker]) -> Int { jobs.ages(workers).count(age => age == 0) }
 
 pub fn Colony.is_alive(self) -> Bool { not @workers.is_empty() }
+pub fn Colony.has_queen(self) -> Bool { @queen == :laying }
 pub fn Colony.is_crowded(self) -> Bool { @count(:idling) >= crowd }
 pub fn Colony.is_hungry(self) -> Bool { @stores < 2 * @workers.size }
 pub fn Colony.is_hot(self) -> Bool { @temperature() > ideal_temperature }
@@ -95,15 +99,18 @@ fn Colony.share(self, percent: Int) -> Int { (@workers.size * percent).ceil_div(
 // What has to be done, with the most urgent first.
 fn Colony.needs(self) -> List<Need> {
   dancers = if @was_opened { 0 } else { @share(@weather.nectar() - 1) }
+
+  // In the rain, most foragers stay in and help with the brood.
+  nurses = @share(if @weather.sky == :rain { 60 } else { 35 })
   [
+    Need { job: :searching, workers: if @has_queen() { 0 } else { @share(50) } },
     Need { job: :guarding, workers: @share(5) },
     Need { job: :rearing, workers: if @cell_age > 0 { fewest_rearers + 2 * @cell_age } else { 0 } },
     Need { job: :idling, workers: min((@percent_full() - 88) * 2, @share(25)) },
     Need { job: :begging, workers: (2 * @workers.size - @stores).ceil_div(12) },
     Need { job: :fanning, workers: @share(min(4 * @heat(), 40)) },
     Need { job: :warming, workers: @share(3 * @cold()) },
-    // In the rain, most foragers stay in and help with the brood.
-    Need { job: :nursing, workers: @share(if @weather.sky == :rain { 60 } else { 35 }) },
+    Need { job: :nursing, workers: if @has_queen() { nurses } else { 0 } },
     Need { job: :dancing, workers: dancers },
   ]
 }

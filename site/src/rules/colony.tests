@@ -50,3 +50,10 @@ test "opening a hive sets its foragers to warming the brood" {
   expect roll_call(after(:content, :open)) == "6 guarding, 72 warming, 42 nursing"
   expect after(:content, :open).temperature() == 29
 }
+
+test "half of a queenless colony searches, ahead of every other job, and nobody nurses" {
+  expect roll_call(Example.queenless.colony(size: 121))
+    == "7 guarding, 5 dancing, 48 foraging, 61 searching"
+  expect roll_call(Example.queenless.colony(size: 1)) == "1 searching"
+  expect after(:queenless, each(Care.all)).count(:searching) == 60
+}

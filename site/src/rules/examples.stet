@@ -2,7 +2,7 @@
 import ./colony { Colony }
 import ./weather { Weather }
 
-pub type Example = content | hungry | hot | crowded | swarming | chilled
+pub type Example = content | hungry | hot | crowded | swarming | chilled | queenless
 
 pub fn Example.colony(self, size: Size = 120) -> Colony {
   var bees = Colony {
@@ -20,6 +20,7 @@ pub fn Example.colony(self, size: Size = 120) -> Colony {
     :crowded => bees.boxes = 1
     :swarming => (bees.boxes, bees.cell_age) = (1, colony.piping_age)
     :chilled => bees.was_opened = true
+    :queenless => bees.queen = :gone
   }
 
   bees.set_to_work()

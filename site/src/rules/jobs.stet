@@ -10,6 +10,7 @@ pub type Job =
   | nursing
   | dancing
   | foraging
+  | searching
 
 // A worker has one field for her job, so she can't have two jobs or none.
 pub data Worker { age: Size, job: Job = :nursing }

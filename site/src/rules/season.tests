@@ -152,7 +152,11 @@ fn fingerprint(rules: Rules) -> Text {
     for kept in Diary { seed, rules, moves: restless_season(seed) }.replay().hives {
       for bees in kept.recordings.map(day => day.morning) + [kept.bees] {
         told += "{bees.workers.size} {bees.stores} {bees.temperature()} {bees.cell_age}"
-        for job in Job.all { told += " {bees.count(job)}" }
+        for job in Job.all {
+          // The earliest fingerprints were taken before there were searchers.
+          if job != :searching or bees.count(job) > 0 { told += " {bees.count(job)}" }
+        }
+
         told += "\n"
       }
     }

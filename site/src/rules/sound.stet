@@ -2,7 +2,8 @@
 // heard that its bees aren't doing.
 import ./colony { Colony }
 
-// From the lowest pitch to the highest. Each few bees at a job add one voice to its layer.
+// Each few bees at a job add one voice to its layer. A layer's place here decides how its notes are
+// scattered, so a new one goes last.
 pub table Layer | bees_per_voice: Int {
   idling        | 3
   warming       | 6
@@ -13,6 +14,7 @@ pub table Layer | bees_per_voice: Int {
   begging       | 2
   fanning       | 4
   rearing       | 2
+  searching     | 10
 }
 
 // How many bees are doing what this layer is the sound of.
@@ -27,6 +29,7 @@ pub fn Layer.bees_in(self, bees: Colony) -> Size {
     :begging => bees.count(:begging)
     :fanning => bees.count(:fanning)
     :rearing => bees.count(:rearing)
+    :searching => bees.count(:searching)
   }
 }
 
@@ -74,6 +77,7 @@ pub proof fn layers_are_honest(bees: Colony) {
   claim (heard.voices(:begging) > 0) == any bee in bees.workers { bee.job == :begging }
   claim (heard.voices(:fanning) > 0) == any bee in bees.workers { bee.job == :fanning }
   claim (heard.voices(:rearing) > 0) == any bee in bees.workers { bee.job == :rearing }
+  claim (heard.voices(:searching) > 0) == any bee in bees.workers { bee.job == :searching }
   claim (heard.voices(:piping) > 0) == (bees.cell_age >= 3 and bees.workers.size > 0)
 }
 

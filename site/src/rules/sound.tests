@@ -28,7 +28,7 @@ fn sound_of_just(count: Size, job: Job) -> Sound {
 test "sixty workers at one job sound in its layer alone, and guards are silent until a knock" {
   expect Job.all.map(job => layers_heard(sound_of_just(60, job))) == [
     "", "30 rearing", "20 idling", "30 begging", "15 fanning", "10 warming", "6 nursing",
-    "30 dancing", "5 foraging",
+    "30 dancing", "5 foraging", "6 searching",
   ]
 }
 

@@ -56,6 +56,11 @@ const entries: List<Entry> = [
     example: :content,
     meaning: "Good flowers have been found. When the dancing stops, little is coming in.",
   },
+  Entry {
+    layer: :searching,
+    example: :queenless,
+    meaning: "No queen. Half the workers are searching for her, and no brood hatches until there's another.",
+  },
 ]
 
 pub view FieldGuide() {
@@ -83,7 +88,7 @@ pub view FieldGuide() {
           <Sample entry={entry}/>
         } else {
           <Icon name={icons.audio_lines}/>
-          <h2>"Nine sounds in one hum"</h2>
+          <h2>"Ten sounds in one hum"</h2>
           <p>
             "Choose one to hear it. On a disc, time runs clockwise, and higher notes are nearer the rim."
           </p>

@@ -17,6 +17,8 @@ test "every layer has an entry that plays it and nothing else" {
   }
 
   tab.click("In the whole hive")
+  expect playing() == [helpers.hum_of(Example.queenless.colony())]
+  tab.click("Queen rearers")
   expect playing() is [:hum(whole)] and whole.any(note => note.layer == :nursing)
 }
 

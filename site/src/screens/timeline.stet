@@ -11,6 +11,7 @@ import ./story
 // Everyday work is at the bottom of a bar, so that trouble shows along the top.
 const stacking: List<Job> = [
   :guarding, :nursing, :foraging, :dancing, :warming, :fanning, :begging, :idling, :rearing,
+  :searching,
 ]
 
 const workers_per_percent = 2.8

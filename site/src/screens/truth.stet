@@ -6,6 +6,7 @@ import ./vocabulary { words }
 pub fn diagnosis(bees: Colony) -> Text {
   if not bees.is_alive() { return "dead" }
   var troubles = List<Text>()
+  if not bees.has_queen() { troubles.push("queenless") }
   if bees.is_hungry() { troubles.push("hungry") }
   if bees.count(:warming) > 0 { troubles.push("cold") }
   if bees.count(:fanning) > 0 {
@@ -51,7 +52,8 @@ pub view Tally(bees: Colony, layer: Layer) {
   </span>
 }
 
-// Lists the layers that are sounding, from the highest down, and then the guards.
+// Lists the layers that are sounding, with any moan first and the rest from the highest down, and
+// then the guards.
 pub view RollCall(bees: Colony, line: view(Layer)) {
   <ul class="roll-call">
     for layer in Layer.all.reversed() {

@@ -6,15 +6,16 @@ import ../rules/sound { Layer, Sound }
 pub data Words { noise: Text, bees: Text, loud_at: Int }
 
 pub table words(layer: Layer) -> Words {
-  :idling   => Words { noise: "growl", bees: "Idle workers", loud_at: 8 }
-  :warming  => Words { noise: "shiver", bees: "Warmers", loud_at: 8 }
-  :nursing  => Words { noise: "hum", bees: "Nurses", loud_at: 10 }
-  :foraging => Words { noise: "swoops", bees: "Foragers", loud_at: 9 }
-  :dancing  => Words { noise: "rattle", bees: "Dancers", loud_at: 6 }
-  :piping   => Words { noise: "toots", bees: "Piping queens", loud_at: 2 }
-  :begging  => Words { noise: "whimpers", bees: "Beggars", loud_at: 6 }
-  :fanning  => Words { noise: "rush of air", bees: "Fanners", loud_at: 7 }
-  :rearing  => Words { noise: "ticking", bees: "Queen rearers", loud_at: 8 }
+  :idling    => Words { noise: "growl", bees: "Idle workers", loud_at: 8 }
+  :warming   => Words { noise: "shiver", bees: "Warmers", loud_at: 8 }
+  :nursing   => Words { noise: "hum", bees: "Nurses", loud_at: 10 }
+  :foraging  => Words { noise: "swoops", bees: "Foragers", loud_at: 9 }
+  :dancing   => Words { noise: "rattle", bees: "Dancers", loud_at: 6 }
+  :piping    => Words { noise: "toots", bees: "Piping queens", loud_at: 2 }
+  :begging   => Words { noise: "whimpers", bees: "Beggars", loud_at: 6 }
+  :fanning   => Words { noise: "rush of air", bees: "Fanners", loud_at: 7 }
+  :rearing   => Words { noise: "ticking", bees: "Queen rearers", loud_at: 8 }
+  :searching => Words { noise: "moan", bees: "Searchers", loud_at: 6 }
 }
 
 // A caption says what can be heard, and leaves its meaning to the keeper.

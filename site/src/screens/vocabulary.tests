@@ -9,15 +9,17 @@ fn caption_of(count: Size, job: Job) -> Text {
 
 // Someone who relies on captions is told of a loud growl just when it counts as a warning.
 test caption_of {
-  21, :idling  => "clear growl"
-  22, :idling  => "loud growl"
-  9, :rearing  => "clear ticking"
-  1, :rearing  => "faint ticking"
-  1, :warming  => "faint shiver"
-  1, :nursing  => "faint hum"
-  1, :foraging => "faint swoops"
-  1, :dancing  => "faint rattle"
-  1, :begging  => "faint whimpers"
-  1, :fanning  => "faint rush of air"
-  1, :guarding => "silence"
+  21, :idling    => "clear growl"
+  22, :idling    => "loud growl"
+  9, :rearing    => "clear ticking"
+  1, :rearing    => "faint ticking"
+  1, :warming    => "faint shiver"
+  1, :nursing    => "faint hum"
+  1, :foraging   => "faint swoops"
+  1, :dancing    => "faint rattle"
+  1, :begging    => "faint whimpers"
+  1, :fanning    => "faint rush of air"
+  1, :searching  => "faint moan"
+  71, :searching => "loud moan"
+  1, :guarding   => "silence"
 }
