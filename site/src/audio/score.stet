@@ -29,7 +29,7 @@ pub table timbre(layer: Layer) -> Timbre {
   :begging   => Timbre { pitch: 950.0, spread: 0.08, glide: -0.34, seconds: 0.32, gain: 0.1, brightness: 0.15 }
   :fanning   => Timbre { pitch: 1750.0, spread: 0.12, seconds: 2.6, gain: 0.035, brightness: none }
   :rearing   => Timbre { pitch: 3000.0, spread: 0.08, seconds: 0.33, gain: 0.2, brightness: 0.1 }
-  :searching => Timbre { pitch: 235.0, spread: 0.015, waver: 0.09, seconds: 3.0, gain: 0.13, brightness: 0.35 }
+  :searching => Timbre { pitch: 235.0, spread: 0.015, waver: 0.09, seconds: 3.0, gain: 0.1, brightness: 0.22 }
 }
 
 // The `voice`th of a layer's `voices`, counting from 0.

@@ -60,6 +60,12 @@ test "the first queen to pipe stands out of a big, crowded, hot and hungry colon
   expect power_near(hum_of(piping), 570.0) > 3.0 * power_near(hum_of(day_before), 570.0)
 }
 
+test "a lone queen's toots stand out of the loudest moan" {
+  living = Colony { ..Example.queenless.colony(size: 280), queen: :in_cells(:living, 5) }
+  dead = Colony { ..living, queen: :in_cells(:dead, 5) }
+  expect power_near(hum_of(living), 570.0) > 3.0 * power_near(hum_of(dead), 570.0)
+}
+
 test "the faintest warning that counts stands out of a big, hot, hungry colony's hum" {
   (job, count, pitch) = each((Job.idling, 22, 74.0), (Job.rearing, 9, 3000.0))
   noisy = joined_by(joined_by(Example.content.colony(size: 140), 100, :fanning), 40, :begging)

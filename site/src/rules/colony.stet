@@ -9,12 +9,17 @@ pub const ideal_temperature = 35
 // With this many workers idle, a colony is crowded and starts to think of swarming.
 pub const crowd = 24
 
-// Queen cells die unless this many workers tend them.
+// Swarm cells die unless this many workers tend them.
 pub const fewest_rearers = 10
 
-// Queen cells are this many days old when the first queen pipes, and when the swarm leaves.
+// Swarm cells are this many days old when the first queen pipes, and when the swarm leaves.
 pub const piping_age = 3
 pub const swarming_age = 4
+
+// Emergency cells are this many days old when a queen toots in living ones, and on their last day.
+const tooting_age = 5
+pub const last_emergency_age = 6
+const emergency_rearers = 12
 
 // A place on the comb holds one worker, or some honey.
 pub const places_per_box = 100
@@ -26,7 +31,13 @@ const opening_chill = 6
 pub type Boxes = Int where 1 <= it <= max_boxes
 pub type CellAge = Int where 0 <= it <= swarming_age
 
-pub type Queen = laying | gone
+pub type EmergencyAge = Int where 1 <= it <= last_emergency_age
+
+// The workers tend dead emergency cells just as they do living ones.
+pub type Cells = living | dead
+
+// A colony that loses its queen tries once to rear another, in emergency cells.
+pub type Queen = laying | in_cells(cells: Cells, age: EmergencyAge) | gone
 
 pub data Colony {
   // The youngest come first.
@@ -39,7 +50,7 @@ pub data Colony {
   weather: Weather,
   boxes: Boxes = 2,
   queen: Queen = :laying,
-  // This is 0 while there are no queen cells.
+  // This is 0 while there are no swarm cells.
   cell_age: CellAge = 0,
   is_shaded: Bool = false,
   was_opened: Bool = false,
@@ -60,6 +71,7 @@ pub spec fn newborn(workers: [Worker]) -> Int { jobs.ages(workers).count(age => 
 
 pub fn Colony.is_alive(self) -> Bool { not @workers.is_empty() }
 pub fn Colony.has_queen(self) -> Bool { @queen == :laying }
+pub fn Colony.has_cells(self) -> Bool { @cell_age > 0 or @queen is :in_cells(_, _) }
 pub fn Colony.is_crowded(self) -> Bool { @count(:idling) >= crowd }
 pub fn Colony.is_hungry(self) -> Bool { @stores < 2 * @workers.size }
 pub fn Colony.is_hot(self) -> Bool { @temperature() > ideal_temperature }
@@ -67,7 +79,12 @@ pub fn Colony.is_hot_when_shut(self) -> Bool { Colony { ..self, was_opened: fals
 
 // A young queen doesn't outlive the workers who feed her.
 pub fn Colony.piping_queens(self) -> Size {
-  if @is_alive() { max(@cell_age - piping_age + 1, 0) } else { 0 }
+  if not @is_alive() { return 0 }
+  match @queen {
+    :laying => max(@cell_age - piping_age + 1, 0)
+    :in_cells(:living, age) if age >= tooting_age => 1
+    else => 0
+  }
 }
 
 pub fn Colony.days_of_food(self) -> Int {
@@ -96,6 +113,11 @@ fn Colony.cold(self) -> Int { max(18 - @weather.air - @percent_full() / 20, 0) }
 
 fn Colony.share(self, percent: Int) -> Int { (@workers.size * percent).ceil_div(100) }
 
+fn Colony.rearers_needed(self) -> Int {
+  if @queen is :in_cells(_, _) { return emergency_rearers }
+  if @cell_age > 0 { fewest_rearers + 2 * @cell_age } else { 0 }
+}
+
 // What has to be done, with the most urgent first.
 fn Colony.needs(self) -> List<Need> {
   dancers = if @was_opened { 0 } else { @share(@weather.nectar() - 1) }
@@ -105,7 +127,7 @@ fn Colony.needs(self) -> List<Need> {
   [
     Need { job: :searching, workers: if @has_queen() { 0 } else { @share(50) } },
     Need { job: :guarding, workers: @share(5) },
-    Need { job: :rearing, workers: if @cell_age > 0 { fewest_rearers + 2 * @cell_age } else { 0 } },
+    Need { job: :rearing, workers: @rearers_needed() },
     Need { job: :idling, workers: min((@percent_full() - 88) * 2, @share(25)) },
     Need { job: :begging, workers: (2 * @workers.size - @stores).ceil_div(12) },
     Need { job: :fanning, workers: @share(min(4 * @heat(), 40)) },
@@ -125,6 +147,11 @@ pub fn Colony.set_to_work(edit self) {
 
   needs = @needs()
   jobs.share_out(edit @workers, needs, if @was_opened { :warming } else { :foraging })
+}
+
+pub fn Colony.lose_cells(edit self) {
+  @cell_age = 0
+  if not @has_queen() { @queen = :gone }
 }
 
 // What a keeper can do to a colony.
@@ -147,7 +174,7 @@ pub fn Colony.receive(edit self, care: Care) {
     :shade => @is_shaded = true
     :unshade => @is_shaded = false
     :open => @was_opened = true
-    :cut_cells => @cell_age = 0
+    :cut_cells => @lose_cells()
   }
 
   @set_to_work()

@@ -53,7 +53,7 @@ test "opening a hive sets its foragers to warming the brood" {
 
 test "half of a queenless colony searches, ahead of every other job, and nobody nurses" {
   expect roll_call(Example.queenless.colony(size: 121))
-    == "7 guarding, 5 dancing, 48 foraging, 61 searching"
+    == "7 guarding, 12 rearing, 5 dancing, 36 foraging, 61 searching"
   expect roll_call(Example.queenless.colony(size: 1)) == "1 searching"
   expect after(:queenless, each(Care.all)).count(:searching) == 60
 }

@@ -20,7 +20,7 @@ pub fn Example.colony(self, size: Size = 120) -> Colony {
     :crowded => bees.boxes = 1
     :swarming => (bees.boxes, bees.cell_age) = (1, colony.piping_age)
     :chilled => bees.was_opened = true
-    :queenless => bees.queen = :gone
+    :queenless => bees.queen = :in_cells(:living, 1)
   }
 
   bees.set_to_work()

@@ -1,5 +1,5 @@
 // A colony, with a recording of each morning that it has lived through.
-import ./colony { Care, Colony }
+import ./colony { Care, Cells, Colony }
 import ./night { Outcome }
 import ./rulebook { Rules }
 import ./sound { Sound }
@@ -73,7 +73,7 @@ pub fn Hive.receive(edit self, care: Care) {
   @bees.receive(care)
 }
 
-pub fn Hive.pass_night(edit self, tomorrow: Weather, rules: Rules) {
+pub fn Hive.pass_night(edit self, tomorrow: Weather, rules: Rules, loss: Cells? = none) {
   // Today's recording is added, and no earlier one is touched.
   claim @recordings.size == old @recordings.size + 1
   claim identical(@recordings[..old @recordings.size], (old @recordings)[..])
@@ -93,7 +93,7 @@ pub fn Hive.pass_night(edit self, tomorrow: Weather, rules: Rules) {
     colony.newborn(@bees.workers) == night.eggs_hatched(old @bees, rules)
   }
 
-  outcome = night.pass(edit @bees, @this_morning, tomorrow, rules)
+  outcome = night.pass(edit @bees, @this_morning, tomorrow, rules, loss: loss)
   @recordings.push(Recording { morning: @this_morning, outcome })
   @this_morning = @bees
 }

@@ -47,3 +47,65 @@ test "a recording is of the morning, before the keeper did anything" {
   wait_nights(edit hive, 1)
   expect hive.recordings[0].morning.is_hungry() and not hive.this_morning.is_hungry()
 }
+
+// A crowded hive on the morning after its queen has died, with swarm cells that were that old.
+fn bereft(cells: Cells, cell_age: Int = 0) -> Hive {
+  var hive = crowded_for(cell_age)
+  hive.pass_night(hive.bees.weather, rulebook.newest, loss: cells)
+  hive
+}
+
+fn voices_by_day(hive: Hive, layer: sound.Layer) -> List<Int> {
+  hive.recordings[1..].map(day => Int(Sound.of(day.morning).voices(layer)))
+}
+
+fn newborn(hive: Hive) -> Int { hive.bees.workers.count(worker => worker.age == 0) }
+
+test "emergency cells tick for six days, and only living ones toot and leave a queen" {
+  cells = each(Cells.all)
+  var hive = bereft(cells)
+  wait_nights(edit hive, 7)
+  expect voices_by_day(hive, :rearing) == [6, 6, 6, 6, 6, 6, 0]
+  expect voices_by_day(hive, :piping)
+    == if cells == :living { [0, 0, 0, 0, 1, 1, 0] } else { [0, 0, 0, 0, 0, 0, 0] }
+  expect voices_by_day(hive, :searching).count(voices => voices > 0)
+    == if cells == :living { 6 } else { 7 }
+  expect newborn(hive) == if cells == :living { 10 } else { 0 }
+}
+
+test "a look holds emergency cells back a day, even on their last" {
+  days_before = each(0..6)
+  var hive = bereft(:living)
+  wait_nights(edit hive, days_before)
+  hive.receive(:open)
+  wait_nights(edit hive, 6 - days_before)
+  expect hive.bees.queen == :in_cells(:living, 6)
+  wait_nights(edit hive, 1)
+  expect hive.bees.has_queen() and newborn(hive) == 0
+}
+
+test "the queen dies after the night's swarm and brood, and any swarm cells go with her" {
+  cell_age = each(0..=4)
+  var hive = bereft(each(Cells.all), cell_age: cell_age)
+  expect newborn(hive) == 10
+  for _ in 0..6 {
+    expect hive.bees.cell_age == 0
+    wait_nights(edit hive, 1)
+    expect newborn(hive) == 0
+  }
+
+  expect hive.bees.cell_age == 0 and hive.swarms() == if cell_age == 4 { 1 } else { 0 }
+}
+
+test "emergency cells that are cut out are never built again" {
+  var hive = bereft(:living)
+  hive.receive(:cut_cells)
+  wait_nights(edit hive, 10)
+  expect hive.bees.queen == :gone and voices_by_day(hive, :rearing)[1..].sum() == 0
+}
+
+test "a dead hive builds no emergency cells" {
+  var hive = Hive(Example.content.colony(size: 0))
+  hive.pass_night(hive.bees.weather, rulebook.newest, loss: each(Cells.all))
+  expect not hive.bees.has_cells()
+}

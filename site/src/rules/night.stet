@@ -1,5 +1,5 @@
 // What becomes of a colony between one morning and the next.
-import ./colony { CellAge, Colony }
+import ./colony { CellAge, Cells, Colony, Queen }
 import ./jobs { Worker }
 import ./rulebook { Rules }
 import ./weather { Weather }
@@ -9,11 +9,20 @@ const fewest_workers = 30
 
 pub data Outcome { gathered: Int, starved: Size, has_swarmed: Bool }
 
-pub fn pass(edit bees: Colony, morning: Colony, tomorrow: Weather, rules: Rules) -> Outcome {
+// If the queen dies tonight, `loss` is the emergency cells that will be built.
+pub fn pass(
+  edit bees: Colony,
+  morning: Colony,
+  tomorrow: Weather,
+  rules: Rules,
+  loss: Cells? = none,
+) -> Outcome {
   spec survivors = old bees.workers.size - result.starved
 
-  claim result.has_swarmed == (old bees.cell_age == colony.swarming_age and survivors > 0)
-  claim bees.cell_age == if bees.is_alive() { next_cell_age(morning, old bees) } else { 0 }
+  claim result.has_swarmed
+    == (old bees.has_queen() and old bees.cell_age == colony.swarming_age and survivors > 0)
+  claim bees.cell_age
+    == if bees.is_alive() and loss is none { next_cell_age(morning, old bees) } else { 0 }
   claim not bees.was_opened
   claim if old bees.count(:foraging) == 0 and old bees.count(:dancing) == 0 { result.gathered == 0 }
 
@@ -32,15 +41,17 @@ pub fn pass(edit bees: Colony, morning: Colony, tomorrow: Weather, rules: Rules)
   }
 
   gathered = gathering(bees)
-  are_cells_ripe = bees.cell_age == colony.swarming_age
+  are_cells_ripe = bees.has_queen() and bees.cell_age == colony.swarming_age
   eggs = eggs_hatched(bees, rules)
   bees.cell_age = next_cell_age(morning, bees)
+  bees.queen = next_queen(bees)
   bees.stores += gathered
   starved = eat(edit bees)
   has_swarmed = are_cells_ripe and bees.is_alive()
   if has_swarmed { swarm(edit bees) }
   if bees.is_alive() { grow_older(edit bees.workers, eggs) }
-  if not bees.is_alive() { bees.cell_age = 0 }
+  if loss is some(cells) { (bees.queen, bees.cell_age) = (:in_cells(cells, 1), 0) }
+  if not bees.is_alive() { bees.lose_cells() }
   bees.weather = tomorrow
   bees.was_opened = false
   bees.set_to_work()
@@ -55,6 +66,7 @@ fn gathering(bees: Colony) -> Int {
 // Hunger, heat and a chill each cost half the brood. Lifting the roof is no cure for heat, except
 // under the first rules, where an opened hive suffers only the chill.
 pub fn eggs_hatched(bees: Colony, rules: Rules) -> Size {
+  if not bees.has_queen() { return 0 }
   is_overheated = if rules == :first { bees.is_hot() } else { bees.is_hot_when_shut() }
   var eggs = bees.eggs_per_day
   if bees.is_hungry() { eggs /= 2 }
@@ -63,14 +75,22 @@ pub fn eggs_hatched(bees: Colony, rules: Rules) -> Size {
   eggs
 }
 
-// A whole day of crowding starts queen cells, and the bees tear them down if it eases. Once a queen
+// A whole day of crowding starts swarm cells, and the bees tear them down if it eases. Once a queen
 // is piping, it's too late for that.
 pub fn next_cell_age(morning: Colony, evening: Colony) -> CellAge {
   age = evening.cell_age
-  if age == colony.swarming_age { return 0 }
+  if age == colony.swarming_age or not evening.has_queen() { return 0 }
   if age == colony.piping_age { return age + 1 }
   is_tended = age == 0 or morning.count(:rearing) >= colony.fewest_rearers
   if morning.is_crowded() and evening.is_crowded() and is_tended { age + 1 } else { 0 }
+}
+
+// Emergency cells age whether or not it's crowded, but a chill holds them back.
+fn next_queen(evening: Colony) -> Queen {
+  :in_cells(cells, age) = evening.queen else return evening.queen
+  if evening.was_opened { return evening.queen }
+  if age < colony.last_emergency_age { return :in_cells(cells, age + 1) }
+  if cells == :living { :laying } else { :gone }
 }
 
 // Returns how many workers starve, which is half of those who go without.

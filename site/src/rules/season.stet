@@ -99,7 +99,7 @@ pub fn Season.refusal(self, name: Name, deed: Deed) -> Refusal? {
     :add_box if bees.boxes == colony.max_boxes => :too_tall
     :shade if bees.is_shaded => :already_shaded
     :cut_cells if not bees.was_opened => :not_open
-    :cut_cells if bees.cell_age == 0 => :no_cells
+    :cut_cells if not bees.has_cells() => :no_cells
     else => none
   }
 }

@@ -78,7 +78,10 @@ pub proof fn layers_are_honest(bees: Colony) {
   claim (heard.voices(:fanning) > 0) == any bee in bees.workers { bee.job == :fanning }
   claim (heard.voices(:rearing) > 0) == any bee in bees.workers { bee.job == :rearing }
   claim (heard.voices(:searching) > 0) == any bee in bees.workers { bee.job == :searching }
-  claim (heard.voices(:piping) > 0) == (bees.cell_age >= 3 and bees.workers.size > 0)
+  claim (heard.voices(:piping) > 0)
+    == (bees.workers.size > 0
+      and ((bees.queen == :laying and bees.cell_age >= 3)
+        or bees.queen is :in_cells(:living, 5 | 6)))
 }
 
 // A hive with no living bee makes no sound, whatever has been left in it.
