@@ -9,7 +9,8 @@ import ./rules/season { Diary, Move, Name }
 import ./rules/sound { Sound }
 
 // Left alone in this season, Alder starts hungry and first starves on day 5. Bramble is crowded on
-// day 6, rears queens from day 7, pipes from day 9 and swarms on day 10.
+// day 6, rears queens from day 7, pipes from day 9 and swarms on day 10. Clover is
+// queenless on days 3 to 8, with living cells, and Alder from day 14, with dead ones.
 pub const seed: u32 = 5
 
 // Opens the page on the morning of a day, counting from 1, with nothing done so far.
@@ -20,6 +21,11 @@ pub fn open_after(moves: [Move]) -> BrowserTab { open_save(json.encode(Diary(see
 // The same, from a save as the page wrote it under the first rules.
 pub fn open_old_save_on_day(day: Int) -> BrowserTab {
   open_save(`{"seed":5,"moves":[` + List.filled(day - 1, `"end_day"`).join(",") + "]}")
+}
+
+// And as it wrote it under the second, before queens could be lost.
+pub fn open_lossless_save_on_day(day: Int) -> BrowserTab {
+  open_save(`{"seed":5,"rules":"second","moves":[` + List.filled(day - 1, `"end_day"`).join(",") + "]}")
 }
 
 pub fn open_save(text: Str) -> BrowserTab {

@@ -4,6 +4,7 @@ import random
 
 import ./colony { Colony }
 import ./hive { Hive }
+import ./losses
 import ./night
 import ./rulebook { Rules }
 import ./sound { Roar }
@@ -48,6 +49,7 @@ pub type Season {
   pub readonly syrup_left: Size = jars_of_syrup,
   pub readonly boxes_left: Size = spare_boxes,
   pub readonly forecast: List<Weather>,
+  seed: u32,
   hives: [Hive; 3],
   // The keeper's notes are kept apart from the hives, which never see them.
   visits: Map<(Int, Name), Visit> = Map(),
@@ -71,7 +73,7 @@ pub fn Season.new(seed: u32, rules: Rules) -> Season {
     weather: forecast[0],
   }))
 
-  Season { rules, forecast, hives: [hives[0], hives[1], hives[2]] }
+  Season { rules, forecast, seed, hives: [hives[0], hives[1], hives[2]] }
 }
 
 pub fn Season.hive(self, name: Name) -> read Hive { @hives[Int(name)] }
@@ -195,11 +197,13 @@ fn move_parasol(edit hives: [Hive; 3], to: Int) {
 fn Season.end_day(edit self) {
   tomorrow = @weather_on(@day + 1)
   @day += 1
-  pass_night(edit @hives, tomorrow, @rules)
+  pass_night(edit @hives, tomorrow, @rules, @seed, @day)
 }
 
-fn pass_night(edit hives: [Hive; 3], tomorrow: Weather, rules: Rules) {
-  for edit kept in hives { kept.pass_night(tomorrow, rules) }
+fn pass_night(edit hives: [Hive; 3], tomorrow: Weather, rules: Rules, seed: u32, day: Day) {
+  for i in 0..3 {
+    hives[i].pass_night(tomorrow, rules, loss: losses.on_night(seed, rules, i, day))
+  }
 }
 
 // All that has to be saved, since the same moves always lead to the same season. Other

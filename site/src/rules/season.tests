@@ -113,6 +113,11 @@ test "the sound is enough to keep bees well, and they need keeping" {
   expect kept.hives.sum(one => one.bees.stores) > neglected.hives.sum(one => one.bees.stores)
 }
 
+// Searching comes first, so a small queenless colony may have nobody left for a job.
+fn can_spare(bees: Colony, job: Job) -> Bool {
+  bees.has_queen() or bees.workers.any(bee => bee.job != :searching and Int(bee.job) >= Int(job))
+}
+
 test "on any morning, hunger, heat and queen cells can each be heard, and no trouble is faked" (
   seed: u32,
   days: List<List<Move>>,
@@ -121,11 +126,11 @@ test "on any morning, hunger, heat and queen cells can each be heard, and no tro
     for recording in kept.recordings {
       (bees, heard) = (recording.morning, Sound.of(recording.morning))
       if not bees.is_alive() { continue }
-      expect (heard.voices(:begging) > 0) == (bees.days_of_food() < 2)
-      expect (heard.voices(:rearing) > 0) == (bees.cell_age > 0)
-      expect heard.voices(:fanning) > 0 or bees.temperature() <= 35
+      expect (heard.voices(:begging) > 0) == (bees.days_of_food() < 2 and can_spare(bees, :begging))
+      expect (heard.voices(:rearing) > 0) == (bees.has_cells() and can_spare(bees, :rearing))
+      expect heard.voices(:fanning) > 0 or bees.temperature() <= 35 or not can_spare(bees, :fanning)
       expect heard.voices(:fanning) == 0 or heard.voices(:warming) == 0
-      expect (heard.voices(:idling) > 0) == (bees.percent_full() > 88)
+      expect (heard.voices(:idling) > 0) == (bees.percent_full() > 88 and can_spare(bees, :idling))
     }
   }
 }
@@ -172,6 +177,7 @@ test "seasons turn out as they did on the page that began them" {
   expect fingerprint(rules) == match rules {
     :first => "5c6219333a596531"
     :second => "7f9041b3d3ed0b74"
+    :third => "c3b0bf5baf5f7517"
   }
 }
 
@@ -179,6 +185,7 @@ test "a save is read with the rules that it names, and not at all if they're unk
   expect json.decode<Diary>(`{"seed":5}`).rules == :first
   expect json.decode<Diary>(`{"seed":5,"rules":"first"}`).rules == :first
   expect json.decode<Diary>(`{"seed":5,"rules":"second"}`).rules == :second
+  expect json.decode<Diary>(`{"seed":5,"rules":"third"}`).rules == :third
   unknown = each(`"hundredth"`, `""`, "100", "null")
   expect json.try_decode<Diary>(`{"seed":5,"rules":` + unknown + "}") is none
 }
@@ -186,9 +193,14 @@ test "a save is read with the rules that it names, and not at all if they're unk
 fn newborn(bees: Colony) -> Int { bees.workers.count(worker => worker.age == 0) }
 
 // How many hatch in a hive that's left alone until that day, and how many workers it then has.
-fn brood_and_workers(name: Name, day: Int, deeds: [Deed]) -> (Int, Int) {
+fn brood_and_workers(
+  name: Name,
+  day: Int,
+  deeds: [Deed],
+  rules: Rules = rulebook.newest,
+) -> (Int, Int) {
   moves = List.filled(day - 1, Move.end_day) + deeds.map(deed => Move.tend(name, deed))
-  bees = after(moves + [Move.end_day]).hive(name).bees
+  bees = Diary { seed: 5, rules, moves: moves + [Move.end_day] }.replay().hive(name).bees
   (newborn(bees), bees.workers.size)
 }
 
@@ -206,13 +218,15 @@ test "shade cures the heat, before a look or after it" {
 }
 
 test "a look costs a hive that isn't too hot just one half" {
-  expect brood_and_workers(:clover, 13, []).1 == 184
-  expect brood_and_workers(:clover, 13, [:open]).1 == 178
+  expect brood_and_workers(:clover, 13, [], rules: :second).1 == 184
+  expect brood_and_workers(:clover, 13, [:open], rules: :second).1 == 178
+  expect brood_and_workers(:clover, 13, []).0 == 11
+  expect brood_and_workers(:clover, 13, [:open]).0 == 5
 }
 
 test "hunger, heat and a look each take their half" {
-  expect brood_and_workers(:alder, 17, []) == (2, 101)
-  expect brood_and_workers(:alder, 17, [:open]) == (1, 100)
+  expect brood_and_workers(:alder, 17, [], rules: :second) == (2, 101)
+  expect brood_and_workers(:alder, 17, [:open], rules: :second) == (1, 100)
 }
 
 fn next_morning(dawn: Season, moves: [Move], name: Name) -> Colony {

@@ -1,13 +1,16 @@
 import test_tabs { BrowserTab, css, role }
 
 import ../audio/speaker { Speaker }
-import ../helpers { FakeSpeaker, end_day, open_after, open_old_save_on_day, open_on_day, playing }
+import ../helpers {
+  FakeSpeaker, end_day, open_after, open_lossless_save_on_day, open_old_save_on_day, open_on_day,
+  playing,
+}
 import ../rules/season { Move }
 
 with test_tabs, Speaker = FakeSpeaker {}
 
 test "the last day leads to a harvest that adds up" {
-  tab = open_on_day(24)
+  tab = open_lossless_save_on_day(24)
   tab.click("Listen to Clover")
   end_day(tab)
 
@@ -25,8 +28,8 @@ test "a look on the last day costs honey that leaving alone wouldn't" {
   tab.click("Look inside")
   tab.click("Close the hive")
   end_day(tab)
-  expect tab.is_visible("Left alone, these bees would have given 11.")
-  expect tab.count(css(".jar")) < 11 and tab.texts(css("tbody tr"))[2].ends_with(" 1 1")
+  expect tab.is_visible("Left alone, these bees would have given 12.")
+  expect tab.count(css(".jar")) < 12 and tab.texts(css("tbody tr"))[2].ends_with(" 1 1")
 }
 
 test "skipping to the harvest leaves the bees alone" {
@@ -34,7 +37,7 @@ test "skipping to the harvest leaves the bees alone" {
   tab.click("Season")
   tab.click("Skip to the harvest")
   tab.click("Leave them to it")
-  expect tab.is_visible("11 jars of honey")
+  expect tab.is_visible("12 jars of honey")
   tab.click("Replay it beside the truth")
   expect tab.is_visible("Alder on day 1")
 }
@@ -95,13 +98,13 @@ test "a season that was saved before still turns out as it did" {
 }
 
 // Looks inside Alder on day 13. Returns its workers on day 14, and at the harvest.
-fn alder_after_a_look(tab: BrowserTab) -> (Text, Text) {
+fn alder_after_a_look(tab: BrowserTab, jars_alone: Int) -> (Text, Text) {
   expect tab.is_visible("Day 13 of 24")
   for label in ["Listen to Alder", "Look inside", "Close the hive"] { tab.click(label) }
   end_day(tab)
   helpers.reload(tab)
   for label in ["Season", "Skip to the harvest", "Leave them to it"] { tab.click(label) }
-  expect tab.is_visible("Left alone, these bees would have given 11.")
+  expect tab.is_visible("Left alone, these bees would have given {jars_alone}.")
   at_harvest = tab.texts(css("tbody tr"))[0].words().list()[2]
   for label in ["Recordings", "Alder, day 14"] { tab.click(label) }
   (tab.texts(css(".vitals dd"))[0], at_harvest)
@@ -110,8 +113,9 @@ fn alder_after_a_look(tab: BrowserTab) -> (Text, Text) {
 test "a look at a hot hive is free in an old season, but not when it's tried again" {
   set_time_limit(120s)
   tab = open_old_save_on_day(13)
-  expect alder_after_a_look(tab) == ("100", "80")
+  expect alder_after_a_look(tab, 11) == ("100", "80")
   for label in ["Apiary", "Season", "Try this season again", "Start again"] { tab.click(label) }
   for _ in 0..12 { end_day(tab) }
-  expect alder_after_a_look(tab) == ("98", "79")
+  expect alder_after_a_look(tab, 12) == ("98", "0")
+  expect alder_after_a_look(open_lossless_save_on_day(13), 11) == ("98", "79")
 }

@@ -56,7 +56,13 @@ test "the truth beside a recording is of the bees who made it" {
   set_time_limit(120s)
   tab = open_on_day(25)
   tab.click("Recordings")
-  for (name, day) in [(Name.bramble, 10), (Name.bramble, 11), (Name.clover, 11), (Name.alder, 24)] {
+  for (name, day) in [
+    (Name.bramble, 10),
+    (Name.bramble, 11),
+    (Name.clover, 11),
+    (Name.alder, 13),
+    (Name.clover, 24),
+  ] {
     bees = colony_on_day(day, name)
     tab.click("{name.label}, day {day}")
     expect_to_play(tab, bees)

@@ -33,8 +33,8 @@ fn strength(layer: Layer, voices: Int) -> Str {
 pub data Price { in_brief: Text, in_full: Text }
 
 pub table price_of_a_look(rules: Rules) -> Price {
-  :first  => Price { in_brief: "a day's forage", in_full: "a day's foraging, and half the night's brood unless heat takes that anyway" }
-  :second => Price { in_brief: "a day's forage and half the brood", in_full: "a day's foraging and half the night's brood" }
+  :first => Price { in_brief: "a day's forage", in_full: "a day's foraging, and half the night's brood unless heat takes that anyway" }
+  else   => Price { in_brief: "a day's forage and half the brood", in_full: "a day's foraging and half the night's brood" }
 }
 
 // Joins phrases as in "a, b and c". It's none if there are none.

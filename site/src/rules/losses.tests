@@ -1,0 +1,120 @@
+import ./colony { Colony }
+import ./jobs { Job }
+import ./season { Deed, Diary, Move, Name, Season }
+import ./sound { Layer, Sound }
+
+// Plays a season to its end. Each deed is done on its day, counting from 1.
+fn played(seed: u32, deeds: [(Int, Name, Deed)] = []) -> Season {
+  var moves = List<Move>()
+  for today in 1..=24 {
+    for (day, name, deed) in deeds {
+      if day == today { moves.push(:tend(name, deed)) }
+    }
+
+    moves.push(:end_day)
+  }
+
+  Diary(seed, moves: moves).replay()
+}
+
+fn morning(season: Season, name: Name, day: Int) -> Colony {
+  season.hive(name).recordings[day - 1].morning
+}
+
+fn days_of(layer: Layer, season: Season, name: Name) -> List<Int> {
+  days(1, 24).filter(day => Sound.of(morning(season, name, day)).voices(layer) > 0)
+}
+
+fn days(from: Int, to: Int) -> List<Int> { List.filled_by(to - from + 1, at => from + at) }
+
+fn newborn(bees: Colony) -> Int { bees.workers.count(worker => worker.age == 0) }
+
+fn roll_call(bees: Colony) -> Text {
+  Job.all.filter(job => bees.count(job) > 0).map(job => "{bees.count(job)} {job.name}").join(", ")
+}
+
+fn losses_in(seed: u32, rules: Rules) -> List<(Int, Name, Cells)> {
+  days(1, 24).flat_map(
+    day => Name.all.filter_map(
+      name => on_night(seed, rules, Int(name), day).map(cells => (day, name, cells))
+    )
+  )
+}
+
+test "the seed says which hives lose their queens, when, and whose cells are dead" {
+  expect losses_in(0, :third) == [(2, :alder, :dead), (8, :bramble, :living)]
+  expect losses_in(5, :third) == [(2, :clover, :living), (13, :alder, :dead)]
+  expect losses_in(34, :third) == [(6, :bramble, :dead), (14, :clover, :living)]
+  expect losses_in(u32.max_value(), :third) == [(2, :alder, :living), (11, :bramble, :dead)]
+}
+
+test "a season has two losses, in different hives, and just one has dead cells" (seed: u32) {
+  expect losses_in(seed, :third) is [first, second] and first.1 != second.1 and first.2 != second.2
+  expect losses_in(seed, :first).is_empty() and losses_in(seed, :second).is_empty()
+}
+
+test "the losses change neither the weather nor the starting colonies" (seed: u32) {
+  (before, since) = (Season(seed, :second), Season(seed, :third))
+  expect before.forecast == since.forecast
+  expect Name.all.all(name => before.hive(name) == since.hive(name))
+}
+
+test "in season 5, Clover rears a new queen by itself" {
+  season = played(5)
+  expect roll_call(morning(season, :clover, 3))
+    == "8 guarding, 12 rearing, 2 dancing, 49 foraging, 71 searching"
+  expect Sound.of(morning(season, :clover, 3)).voices(:searching) == 8
+  expect [3, 4, 9].map(day => morning(season, :clover, day).workers.size) == [142, 136, 102]
+  expect days_of(:searching, season, :clover) == days(3, 8)
+  expect days_of(:rearing, season, :clover).filter(day => day <= 9) == days(3, 8)
+  expect days_of(:piping, season, :clover).filter(day => day <= 9) == [7, 8]
+  expect morning(season, :clover, 9).has_queen() and morning(season, :clover, 9).is_hungry()
+  expect newborn(morning(season, :clover, 10)) == 5 and season.hive(:clover).swarms() == 0
+}
+
+test "a look inside Clover puts off its toots and its queen by a day" {
+  season = played(5, deeds: [(3, :clover, :open)])
+  expect days_of(:piping, season, :clover) == [8, 9]
+  expect days_of(:searching, season, :clover) == days(3, 9)
+  expect morning(season, :clover, 10).has_queen()
+}
+
+test "Alder's dead cells tick for six days and never toot, and it moans to the end" {
+  season = played(5, deeds: [(17, :alder, :feed)])
+  expect days_of(:searching, season, :alder) == days(14, 24)
+  expect days_of(:rearing, season, :alder) == days(14, 19)
+  expect days_of(:piping, season, :alder).is_empty()
+  alder = season.hive(:alder).bees
+  expect (alder.workers.size, alder.stores, alder.has_queen()) == (46, 539, false)
+}
+
+test "a colony whose cells are cut out moans without ticking, and never raises a queen" {
+  season = played(5, deeds: [(3, :clover, :open), (3, :clover, :cut_cells)])
+  expect days_of(:rearing, season, :clover) == [3] and days_of(:searching, season, :clover).has(4)
+  expect not days(3, 24).any(day => morning(season, :clover, day).has_queen())
+}
+
+test "a queen who dies on the eve of a swarm calls it off" {
+  season = played(4)
+  expect morning(season, :clover, 12).cell_age == 3 and days_of(:piping, season, :clover).has(12)
+  (bees, heard) = (morning(season, :clover, 13), Sound.of(morning(season, :clover, 13)))
+  expect bees.workers.size == 207 and heard.voices(:piping) == 0
+  expect [Layer.searching, :idling, :rearing].all(layer => heard.voices(layer) > 0)
+  expect season.hive(:clover).swarms() == 0
+}
+
+test "a colony can swarm and then lose its queen in one night" {
+  season = played(10)
+  bees = morning(season, :clover, 12)
+  expect season.hive(:clover).recordings[10].outcome.has_swarmed
+  expect (bees.workers.size, newborn(bees), bees.count(:searching)) == (112, 14, 56)
+}
+
+test "a queenless colony dwindles to nothing, with food to spare" {
+  season = played(20)
+  expect days_of(:searching, season, :clover) == days(3, 22)
+  expect morning(season, :clover, 22).workers.size == 9
+  expect Sound.of(morning(season, :clover, 22)).voices(:searching) == 1
+  expect Layer.all.all(layer => Sound.of(morning(season, :clover, 23)).voices(layer) == 0)
+  expect season.hive(:clover).bees.stores == 906
+}
