@@ -16,7 +16,9 @@ pub const seed: u32 = 5
 // Opens the page on the morning of a day, counting from 1, with nothing done so far.
 pub fn open_on_day(day: Int) -> BrowserTab { open_after(List.filled(day - 1, Move.end_day)) }
 
-pub fn open_after(moves: [Move]) -> BrowserTab { open_save(json.encode(Diary(seed, moves: moves))) }
+pub fn open_after(moves: [Move], season: u32 = seed) -> BrowserTab { open_save(json.encode(Diary(season, moves: moves))) }
+
+pub fn nights(count: Int) -> List<Move> { List.filled(count, Move.end_day) }
 
 // The same, from a save as the page wrote it under the first rules.
 pub fn open_old_save_on_day(day: Int) -> BrowserTab {

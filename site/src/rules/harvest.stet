@@ -12,10 +12,16 @@ const days_left_for_bees = 5
 pub fn jars_from(bees: Colony) -> Int {
   spec left = bees.stores - result * meals_per_jar
 
-  // The keeper takes every whole jar that she can, but never the bees' last five days of food.
-  claim result == 0 or (result > 0 and left >= 5 * bees.workers.size)
-  claim left < 5 * bees.workers.size + meals_per_jar
+  spec is_thriving = bees.workers.size > 0 and bees.queen == :laying
 
+  // A colony that's dead or queenless gives nothing.
+  claim is_thriving or result == 0
+
+  // From any other, the keeper takes every whole jar that she can, but never the bees' last five days of food.
+  claim result == 0 or (result > 0 and left >= 5 * bees.workers.size)
+  claim not is_thriving or left < 5 * bees.workers.size + meals_per_jar
+
+  if not (bees.is_alive() and bees.has_queen()) { return 0 }
   max(bees.stores - days_left_for_bees * bees.workers.size, 0) / meals_per_jar
 }
 

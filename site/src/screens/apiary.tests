@@ -1,6 +1,6 @@
 import test_tabs { css, open_tab, wait }
 
-import ../helpers { end_day, open_on_day }
+import ../helpers { end_day, nights, open_after, open_on_day }
 
 with test_tabs
 
@@ -59,4 +59,22 @@ test "the season goes on when nothing can be saved" {
   end_day(tab)
   end_day(tab)
   expect tab.is_visible("Day 3 of 24")
+}
+
+test "no news tells of a lost queen" {
+  expect open_on_day(each(3, 14)).count(css(".news .danger")) == 0
+}
+
+test "a colony that dwindles to nothing is in the news for one morning, and isn't called starved" {
+  tab = open_after(nights(21), season: 20)
+  for is_told in [false, true, false] {
+    expect tab.texts(css(".news .danger")).filter(line => line.contains("Clover")).join(" ")
+      == if is_told {
+        "Clover has died out. The last of its bees grew old, with none to follow them."
+      } else {
+        ""
+      }
+
+    end_day(tab)
+  }
 }

@@ -3,23 +3,32 @@ import icons { Icon }
 import extra/data_table
 
 import ../game
+import ../rules/colony { Colony }
 import ../rules/harvest
 import ../rules/season { Name }
 import ./season_menu
 
 live reports = Name.all.map(name => harvest.report(game.now, name))
 
-table verdict(has_swarmed: Bool, has_starved: Bool, has_looked: Bool) -> Str {
-  false | false | false => "No bee starved or swarmed, and you never lifted a roof. That's keeping by ear."
-  false | false | true  => "No bee starved or swarmed. Could you do it without lifting a roof?"
-  true  | false | _     => "Nobody starved, but a swarm got away. Replay the days before it, and listen for the growl."
-  false | true  | _     => "Nobody swarmed, but some bees starved. Replay the days before, and listen for whimpers."
-  true  | true  | _     => "Bees starved and bees swarmed. They told you first, and it's all in the recordings."
+fn bad_ending(name: Name, bees: Colony) -> Text? {
+  if not bees.is_alive() { return "{name.label} is dead, and gives no jars." }
+  if bees.has_queen() { none } else { "{name.label} is queenless, and gives no jars." }
+}
+
+table verdict(has_lost: Bool, has_swarmed: Bool, has_starved: Bool, has_looked: Bool) -> Str {
+  true | false | false | _     => "Not every colony came through. Replay the season, and listen for the moan."
+  true | _     | _     | _     => "Not every colony came through. Replay the season, and listen for the warnings."
+  _    | false | false | false => "No bee starved or swarmed, and you never lifted a roof. That's keeping by ear."
+  _    | false | false | true  => "No bee starved or swarmed. Could you do it without lifting a roof?"
+  _    | true  | false | _     => "Nobody starved, but a swarm got away. Replay the days before it, and listen for the growl."
+  _    | false | true  | _     => "Nobody swarmed, but some bees starved. Replay the days before, and listen for whimpers."
+  _    | true  | true  | _     => "Bees starved and bees swarmed. They told you first, and it's all in the recordings."
 }
 
 pub view Honey(on.replay) {
   live jars = harvest.jars(game.now)
   live jars_alone = harvest.jars_if_left_alone(game.seed, game.now.rules)
+  live endings = Name.all.filter_map(name => bad_ending(name, game.now.hive(name).bees))
 
   <section class="panel honey" aria-label="The harvest">
     <h2>"{@jars.with_noun("jar", "jars")} of honey"</h2>
@@ -27,8 +36,10 @@ pub view Honey(on.replay) {
       for _ in 0..@jars { <Jar/> }
     </div>
     <p class="muted">"Left alone, these bees would have given {@jars_alone}."</p>
+    for ending in @endings { <p class="ending danger">{ending}</p> }
     <p class="verdict">
       {verdict(
+        not @endings.is_empty(),
         @reports.any(hive => hive.swarms > 0),
         @reports.any(hive => hive.starved > 0),
         @reports.any(hive => hive.looks > 0),

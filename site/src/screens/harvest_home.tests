@@ -2,8 +2,8 @@ import test_tabs { BrowserTab, css, role }
 
 import ../audio/speaker { Speaker }
 import ../helpers {
-  FakeSpeaker, end_day, open_after, open_lossless_save_on_day, open_old_save_on_day, open_on_day,
-  playing,
+  FakeSpeaker, end_day, nights, open_after, open_lossless_save_on_day, open_old_save_on_day,
+  open_on_day, playing,
 }
 import ../rules/season { Move }
 
@@ -68,8 +68,17 @@ test "another season has other bees" {
 }
 
 test "the verdict tells starving from swarming" {
-  roomy: List<Move> = [:tend(:bramble, :add_box), :tend(:clover, :add_box), :end_day]
-  tab = open_after(roomy + roomy + List.filled(22, Move.end_day))
+  tab = open_lossless_save_on_day(1)
+  for _ in 0..2 {
+    for label in ["Listen to Bramble", "Add space", "Listen to Clover", "Add space"] {
+      tab.click(label)
+    }
+
+    end_day(tab)
+  }
+
+  for label in ["Season", "Skip to the harvest", "Leave them to it"] { tab.click(label) }
+  expect tab.count(css(".ending")) == 0
   expect tab.has_text(css(".verdict"), "Nobody swarmed, but some bees starved.")
 }
 
@@ -118,4 +127,33 @@ test "a look at a hot hive is free in an old season, but not when it's tried aga
   for _ in 0..12 { end_day(tab) }
   expect alder_after_a_look(tab, 12) == ("98", "0")
   expect alder_after_a_look(open_lossless_save_on_day(13), 11) == ("98", "79")
+}
+
+test "a dead colony is named, and gives no jars" {
+  tab = open_on_day(25)
+  expect tab.texts(css("tbody tr"))
+    == ["Alder 0 0 0 146 0 0", "Bramble 3 164 1 14 0 0", "Clover 9 158 0 0 0 0"]
+  expect tab.texts(css(".ending")) == ["Alder is dead, and gives no jars."]
+  expect tab.is_visible("Left alone, these bees would have given 12.")
+}
+
+test "a queenless colony is named, and gives no jars though it has honey to spare" {
+  tab = open_after(nights(16) + [Move.tend(:alder, :feed)] + nights(8))
+  expect tab.texts(css("tbody tr"))[0].starts_with("Alder 0 46 ")
+  expect tab.texts(css(".ending")) == ["Alder is queenless, and gives no jars."]
+  expect tab.is_visible("12 jars of honey")
+}
+
+test "the honey that a dead colony leaves counts in neither figure" {
+  tab = open_after(nights(24), season: 20)
+  jars = tab.texts(css("tbody tr")).map(row => row.words().list()[1].to_int() else panic("no jars"))
+  expect jars[2] == 0 and tab.texts(css(".ending")).has("Clover is dead, and gives no jars.")
+  expect tab.count(css(".jar")) == jars.sum()
+  expect tab.is_visible("Left alone, these bees would have given {jars.sum()}.")
+}
+
+test "a season that loses a colony is never praised, whatever else went well" {
+  expect verdict(true, each(true, false), each(true, false), each(true, false))
+    .starts_with("Not every colony came through.")
+  expect open_on_day(25).has_text(css(".verdict"), "Not every colony came through.")
 }

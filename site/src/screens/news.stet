@@ -14,7 +14,8 @@ pub fn mishaps(now: Season) -> List<Text> {
   var lines = List<Text>()
   for name in Name.all {
     hive = now.hive(name)
-    outcome = hive.recordings.last()?.outcome else continue
+    yesterday = hive.recordings.last() else continue
+    outcome = yesterday.outcome
     if outcome.has_swarmed {
       lines.push("{name.label} has swarmed. Half its bees have left, with half its honey.")
     }
@@ -25,6 +26,8 @@ pub fn mishaps(now: Season) -> List<Text> {
       )
     } else if outcome.starved > 0 {
       lines.push("The last of {name.label}'s bees have starved.")
+    } else if yesterday.morning.is_alive() and not hive.bees.is_alive() {
+      lines.push("{name.label} has died out. The last of its bees grew old, with none to follow them.")
     }
   }
 
