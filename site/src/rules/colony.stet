@@ -54,6 +54,8 @@ pub data Colony {
   cell_age: CellAge = 0,
   is_shaded: Bool = false,
   was_opened: Bool = false,
+  // The spare queen waits at the door until night.
+  has_cage: Bool = false,
 }
 
 // Workers whose ages are spread evenly over a lifetime.
@@ -155,7 +157,7 @@ pub fn Colony.lose_cells(edit self) {
 }
 
 // What a keeper can do to a colony.
-pub type Care = feed | add_box | shade | unshade | open | cut_cells
+pub type Care = feed | add_box | shade | unshade | open | cut_cells | give_queen
 
 // The bees answer at once, so the keeper can hear whether it helped.
 pub fn Colony.receive(edit self, care: Care) {
@@ -175,6 +177,7 @@ pub fn Colony.receive(edit self, care: Care) {
     :unshade => @is_shaded = false
     :open => @was_opened = true
     :cut_cells => @lose_cells()
+    :give_queen => @has_cage = true
   }
 
   @set_to_work()

@@ -1,4 +1,7 @@
+import random
+
 import ./colony { Colony }
+import ./harvest
 import ./jobs { Job }
 import ./season { Deed, Diary, Move, Name, Season }
 import ./sound { Layer, Sound }
@@ -117,4 +120,110 @@ test "a queenless colony dwindles to nothing, with food to spare" {
   expect Sound.of(morning(season, :clover, 22)).voices(:searching) == 1
   expect Layer.all.all(layer => Sound.of(morning(season, :clover, 23)).voices(layer) == 0)
   expect season.hive(:clover).bees.stores == 906
+}
+
+test "Alder accepts the spare queen in place of its dead cells" {
+  season = played(5, deeds: [(14, :alder, :give_queen)])
+  bees = morning(season, :alder, 15)
+  expect (bees.has_queen(), bees.workers.size, bees.count(:nursing)) == (true, 100, 35)
+  expect days_of(:searching, season, :alder) == [14] and days_of(:rearing, season, :alder) == [14]
+  expect (newborn(bees), bees.is_hot(), newborn(morning(season, :alder, 16))) == (0, true, 4)
+  expect (harvest.jars(season), harvest.jars_if_left_alone(5, season.rules)) == (13, 12)
+}
+
+test "a colony with living cells kills the spare, as does one with a queen, even on her last night" {
+  (day, name) = each((3, Name.clover), (8, Name.clover), (1, Name.bramble), (13, Name.alder))
+  (season, alone) = (played(5, deeds: [(day, name, :give_queen)]), played(5))
+  expect Name.all.all(each_name => season.hive(each_name) == alone.hive(each_name))
+  expect not season.has_spare_queen
+}
+
+test "a colony whose living cells are cut out accepts her, whichever was done first" {
+  order = each<List<Deed>>(
+    [:give_queen, :open, :cut_cells],
+    [:open, :give_queen, :cut_cells],
+    [:open, :cut_cells, :give_queen],
+  )
+  season = played(5, deeds: order.map(deed => (3, Name.clover, deed)))
+  expect morning(season, :clover, 4).has_queen() and morning(season, :clover, 5).workers.size == 134
+}
+
+test "a colony accepts her after its dead cells have gone" {
+  season = played(20, deeds: [(12, :clover, :give_queen)])
+  expect days_of(:searching, season, :clover) == days(3, 12)
+}
+
+test "there's one spare queen, for a living hive, and none in an older season" {
+  expect Diary(20, moves: List.filled(22, Move.end_day)).replay().refusal(:clover, :give_queen)
+    == :no_bees
+  var season = Season(5, :third)
+  season.play(:tend(:bramble, :give_queen))
+  expect not season.hive(:bramble).bees.was_opened
+  expect season.refusal(:alder, :give_queen) == :no_spare_queen
+  season.play(:end_day)
+  expect season.refusal(:bramble, :give_queen) == :no_spare_queen
+  expect Season(5, each(Rules.first, Rules.second)).refusal(:alder, :give_queen) == :no_spare_queen
+}
+
+// One hive's queen, followed in the ticket's own words. The cells' age is 0 if there are none.
+data Model { has_queen: Bool = true, age: Int = 0, are_alive: Bool = false }
+
+fn Model.pass_day(edit self, deeds: [Deed]) {
+  if deeds.has(:cut_cells) { @age = 0 }
+  has_living_cells = @age > 0 and @are_alive
+  if deeds.has(:give_queen) and not @has_queen and not has_living_cells {
+    (@has_queen, @age) = (true, 0)
+  }
+
+  if @age > 0 and not deeds.has(:open) { @age += 1 }
+  if @age == 7 { (@has_queen, @age) = (@are_alive, 0) }
+}
+
+// A few deeds a day in any order. The queen is offered from a day that's drawn, or she'd always be
+// spent before the first loss.
+fn restless_deeds(seed: u32) -> List<(Int, Name, Deed)> {
+  var rng = random.new(seed)
+  offered_from = 3 + rng.below(14)
+  days(1, 24)
+    .flat_map(
+      day => List.filled_by(
+        rng.below(9),
+        _ => (day, Name.all[rng.below(3)], Deed.all[rng.below(Deed.all.size)]),
+      )
+    )
+    .filter(((day, _, deed)) => deed != :give_queen or day >= offered_from)
+}
+
+// The pattern of losses comes round every 210 seeds.
+test "whatever the keeper does, queens come and go as a plain model says, and it's heard" {
+  set_time_limit(120s)
+  seed = each(0..210)
+  season = played(u32(seed), deeds: restless_deeds(u32(seed)))
+  for name in Name.all {
+    var model = Model {}
+    mornings = season.hive(name).recordings.map(day => day.morning) + [season.hive(name).bees]
+    for day in 1..=24 {
+      if not model.has_queen {
+        expect newborn(mornings[day]) == 0
+        expect not season.hive(name).recordings[day - 1].outcome.has_swarmed
+      }
+
+      model.pass_day(season.visit(day - 1, name).deeds)
+      if Int(name) == seed % 3 and day == 2 + seed % 5 {
+        model = Model { has_queen: false, age: 1, are_alive: seed % 2 == 1 }
+      } else if Int(name) == (seed + 1) % 3 and day == 8 + seed % 7 {
+        model = Model { has_queen: false, age: 1, are_alive: seed % 2 == 0 }
+      }
+
+      (bees, heard) = (mornings[day], Sound.of(mornings[day]))
+      if not bees.is_alive() { break }
+      expect bees.has_queen() == model.has_queen
+      expect bees.count(:searching) == if model.has_queen { 0 } else { (bees.workers.size + 1) / 2 }
+      if model.has_queen { continue }
+      spare_hands = bees.workers.size - bees.count(:searching) - bees.count(:guarding)
+      expect bees.count(:rearing) == if model.age > 0 { min(12, spare_hands) } else { 0 }
+      expect heard.voices(:piping) == if model.are_alive and model.age >= 5 { 1 } else { 0 }
+      expect heard.voices(:nursing) == 0 and bees.cell_age == 0
+    }
+  }
 }

@@ -54,6 +54,7 @@ pub fn pass(
   if not bees.is_alive() { bees.lose_cells() }
   bees.weather = tomorrow
   bees.was_opened = false
+  bees.has_cage = false
   bees.set_to_work()
   Outcome { gathered, starved, has_swarmed }
 }
@@ -85,8 +86,11 @@ pub fn next_cell_age(morning: Colony, evening: Colony) -> CellAge {
   if morning.is_crowded() and evening.is_crowded() and is_tended { age + 1 } else { 0 }
 }
 
-// Emergency cells age whether or not it's crowded, but a chill holds them back.
 fn next_queen(evening: Colony) -> Queen {
+  // A colony that has a queen, or one on the way, kills the spare.
+  if evening.has_cage and evening.queen is :gone | :in_cells(:dead, _) { return :laying }
+
+  // Emergency cells age whether or not it's crowded, but a chill holds them back.
   :in_cells(cells, age) = evening.queen else return evening.queen
   if evening.was_opened { return evening.queen }
   if age < colony.last_emergency_age { return :in_cells(cells, age + 1) }

@@ -22,7 +22,7 @@ pub table Name | label: Str {
   clover       | "Clover"
 }
 
-pub type Deed = listen | knock | feed | add_box | shade | open | cut_cells
+pub type Deed = listen | knock | feed | add_box | shade | open | cut_cells | give_queen
 pub type Move = tend(name: Name, deed: Deed) | end_day
 pub Move is Json
 
@@ -36,6 +36,7 @@ pub type Refusal =
   | already_shaded
   | not_open
   | no_cells
+  | no_spare_queen
 
 // What the keeper did at one hive on one day. `roar` is what she heard there, which may have come
 // after a feed, so it isn't the one for a recording.
@@ -48,6 +49,7 @@ pub type Season {
   pub readonly day: Day = 0,
   pub readonly syrup_left: Size = jars_of_syrup,
   pub readonly boxes_left: Size = spare_boxes,
+  pub readonly has_spare_queen: Bool,
   pub readonly forecast: List<Weather>,
   seed: u32,
   hives: [Hive; 3],
@@ -73,7 +75,13 @@ pub fn Season.new(seed: u32, rules: Rules) -> Season {
     weather: forecast[0],
   }))
 
-  Season { rules, forecast, seed, hives: [hives[0], hives[1], hives[2]] }
+  Season {
+    rules,
+    has_spare_queen: rules.has_losses(),
+    forecast,
+    seed,
+    hives: [hives[0], hives[1], hives[2]],
+  }
 }
 
 pub fn Season.hive(self, name: Name) -> read Hive { @hives[Int(name)] }
@@ -95,13 +103,14 @@ pub fn Season.refusal(self, name: Name, deed: Deed) -> Refusal? {
   // Only the parasol can go back and forth.
   if deed != :shade and @visit(@day, name).deeds.has(deed) { return :done_today }
   match deed {
-    :feed | :add_box if not bees.is_alive() => :no_bees
+    :feed | :add_box | :give_queen if not bees.is_alive() => :no_bees
     :feed if @syrup_left == 0 => :no_syrup
     :add_box if @boxes_left == 0 => :no_boxes
     :add_box if bees.boxes == colony.max_boxes => :too_tall
     :shade if bees.is_shaded => :already_shaded
     :cut_cells if not bees.was_opened => :not_open
     :cut_cells if not bees.has_cells() => :no_cells
+    :give_queen if not @has_spare_queen => :no_spare_queen
     else => none
   }
 }
@@ -185,6 +194,10 @@ fn Season.tend(edit self, name: Name, deed: Deed) {
     :shade => move_parasol(edit @hives, at)
     :open => @hives[at].receive(:open)
     :cut_cells => @hives[at].receive(:cut_cells)
+    :give_queen => {
+      @has_spare_queen = false
+      @hives[at].receive(:give_queen)
+    }
   }
 }
 

@@ -136,12 +136,13 @@ test "on any morning, hunger, heat and queen cells can each be heard, and no tro
 }
 
 // Up to five deeds a day, at any hive. About one in seven is a look inside.
-fn restless_season(seed: u32) -> List<Move> {
+fn restless_season(seed: u32, rules: Rules = rulebook.newest) -> List<Move> {
+  deeds = Deed.all.filter(deed => deed != :give_queen or rules.has_losses())
   var rng = random.new(seed)
   var moves = List<Move>()
   for _ in 0..season_days {
     for _ in 0..rng.below(6) {
-      moves.push(:tend(Name.all[rng.below(Name.all.size)], Deed.all[rng.below(Deed.all.size)]))
+      moves.push(:tend(Name.all[rng.below(Name.all.size)], deeds[rng.below(deeds.size)]))
     }
 
     moves.push(:end_day)
@@ -154,7 +155,7 @@ fn restless_season(seed: u32) -> List<Move> {
 fn fingerprint(rules: Rules) -> Text {
   var told = ""
   for seed in u32(0)..100 {
-    for kept in Diary { seed, rules, moves: restless_season(seed) }.replay().hives {
+    for kept in Diary { seed, rules, moves: restless_season(seed, rules: rules) }.replay().hives {
       for bees in kept.recordings.map(day => day.morning) + [kept.bees] {
         told += "{bees.workers.size} {bees.stores} {bees.temperature()} {bees.cell_age}"
         for job in Job.all {
@@ -177,7 +178,7 @@ test "seasons turn out as they did on the page that began them" {
   expect fingerprint(rules) == match rules {
     :first => "5c6219333a596531"
     :second => "7f9041b3d3ed0b74"
-    :third => "c3b0bf5baf5f7517"
+    :third => "4265882ef6b2e5e2"
   }
 }
 

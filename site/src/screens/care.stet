@@ -16,6 +16,7 @@ table excuse(refusal: Refusal) -> Str {
   :already_shaded => "The parasol is here"
   :not_open       => "The hive is shut"
   :no_cells       => "There are none"
+  :no_spare_queen => "No spare queen left"
 }
 
 pub fn give(name: Name, deed: Deed) {

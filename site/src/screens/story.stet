@@ -10,6 +10,7 @@ table in_the_past(deed: Deed) -> Text {
   :shade     => "shaded it"
   :open      => "looked inside"
   :cut_cells => "cut out the queen cells"
+  :give_queen => "gave it the queen"
 }
 
 pub fn of_day(now: Season, name: Name, day: Size) -> Text {
