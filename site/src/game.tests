@@ -10,11 +10,12 @@ import ./rules/season { Season }
 
 with test_tabs, Speaker = FakeSpeaker {}
 
-table Control | label: Str   | shortcut: Str | deed: Deed {
-  knock       | "Knock once" | "k"           | :knock
-  feed        | "Feed"       | "f"           | :feed
-  add_space   | "Add space"  | "a"           | :add_box
-  shade       | "Shade"      | "s"           | :shade
+table Control | label: Str       | shortcut: Str | deed: Deed {
+  knock       | "Knock once"     | "k"           | :knock
+  feed        | "Feed"           | "f"           | :feed
+  add_space   | "Add space"      | "a"           | :add_box
+  shade       | "Shade"          | "s"           | :shade
+  give_queen  | "Give the queen" | "q"           | :give_queen
 }
 
 type Way = pointer | keyboard
@@ -116,6 +117,7 @@ fn tour(way: Way) -> List<Gesture> {
     :go_to(:clover, way),
     :use(:add_space, way),
     :use(:shade, way),
+    :use(:give_queen, way),
     :go_to(:bramble, way),
     :look_inside(way, false),
     :end_day(way),

@@ -16,7 +16,9 @@ pub const seed: u32 = 5
 // Opens the page on the morning of a day, counting from 1, with nothing done so far.
 pub fn open_on_day(day: Int) -> BrowserTab { open_after(List.filled(day - 1, Move.end_day)) }
 
-pub fn open_after(moves: [Move], season: u32 = seed) -> BrowserTab { open_save(json.encode(Diary(season, moves: moves))) }
+pub fn open_after(moves: [Move], season: u32 = seed) -> BrowserTab {
+  open_save(json.encode(Diary(season, moves: moves)))
+}
 
 pub fn nights(count: Int) -> List<Move> { List.filled(count, Move.end_day) }
 
@@ -27,7 +29,9 @@ pub fn open_old_save_on_day(day: Int) -> BrowserTab {
 
 // And as it wrote it under the second, before queens could be lost.
 pub fn open_lossless_save_on_day(day: Int) -> BrowserTab {
-  open_save(`{"seed":5,"rules":"second","moves":[` + List.filled(day - 1, `"end_day"`).join(",") + "]}")
+  open_save(
+    `{"seed":5,"rules":"second","moves":[` + List.filled(day - 1, `"end_day"`).join(",") + "]}"
+  )
 }
 
 pub fn open_save(text: Str) -> BrowserTab {

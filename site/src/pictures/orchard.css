@@ -12,6 +12,7 @@ svg { display: block; width: 100% }
 .pole { stroke: #6b4c2f; stroke-width: 4; stroke-linecap: round }
 .canvas { fill: #fdf6e3 }
 .stripes { fill: #d0644c }
+.bars { fill: none; stroke: #6b4c2f; stroke-width: 1.5; stroke-linejoin: round }
 .syrup { fill: #f5b83d; stroke: #fffaf0; stroke-width: 2 }
 
 .forager { transform: translateY(-70px) }

@@ -26,6 +26,7 @@ pub view Orchard(now: Season, keeper_at: Name?) {
         if now.hive(name).bees.is_shaded { <Parasol boxes={now.hive(name).bees.boxes}/> }
         <Hive bees={now.hive(name).bees}/>
         if now.visit(now.day, name).deeds.has(:feed) { <Feeder/> }
+        if now.hive(name).bees.has_cage { <Cage/> }
       </g>
     }
     if keeper_at is some(name) {
@@ -85,6 +86,14 @@ view Feeder() {
   <g class="feeder">
     <rect class="syrup" x="27" y="-70" width="22" height="29" rx="6"/>
     <rect class="timber" x="25" y="-43" width="26" height="7"/>
+  </g>
+}
+
+view Cage() {
+  <g class="cage">
+    <rect class="canvas" x="-51" y="-55" width="26" height="18" rx="3"/>
+    <ellipse class="body" cx="-38" cy="-46" rx="7" ry="3"/>
+    <path class="bars" d="M-51-55h26v18h-26ZM-44.5-55v18M-38-55v18M-31.5-55v18"/>
   </g>
 }
 

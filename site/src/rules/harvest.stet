@@ -17,7 +17,8 @@ pub fn jars_from(bees: Colony) -> Int {
   // A colony that's dead or queenless gives nothing.
   claim is_thriving or result == 0
 
-  // From any other, the keeper takes every whole jar that she can, but never the bees' last five days of food.
+  // From any other, the keeper takes every whole jar that she can, but never the bees' last five
+  // days of food.
   claim result == 0 or (result > 0 and left >= 5 * bees.workers.size)
   claim not is_thriving or left < 5 * bees.workers.size + meals_per_jar
 

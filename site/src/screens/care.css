@@ -12,6 +12,7 @@
   text-align: start;
   white-space: normal;
 }
+.deed:last-child:nth-child(odd) { grid-column: 1 / -1 }
 .deed:enabled:hover { background: #453421 }
 .deed > :global(svg) { grid-row: span 2; width: 1.4rem; height: 1.4rem; color: var(--honey) }
 .deed small { color: var(--muted-foreground); font-size: 0.8rem; font-weight: 400 }

@@ -25,6 +25,7 @@ pub fn give(name: Name, deed: Deed) {
     :feed => "You set a jar of syrup at {name.label}'s door."
     :add_box => "You slide an empty box under {name.label}."
     :shade => "You move the parasol over {name.label}."
+    :give_queen => "You set the queen's cage at {name.label}'s door."
     else => return
   }
 
@@ -94,5 +95,15 @@ pub view CareButtons(name: Name) {
       refusal={none}
       on.press={game.look_inside(name)}
     />
+    if game.now.rules.has_losses() {
+      <DeedButton
+        label="Give the queen"
+        icon={icons.crown}
+        tip="For a moan. A colony that has a queen, or living cells, kills her."
+        note="Your one spare queen"
+        refusal={game.now.refusal(name, :give_queen)}
+        on.press={give(name, :give_queen)}
+      />
+    }
   </div>
 }

@@ -1,7 +1,8 @@
 import test_tabs { css, open_tab, wait }
 
 import ../audio/speaker { Speaker }
-import ../helpers { FakeSpeaker, end_day, open_on_day, playing }
+import ../helpers { FakeSpeaker, end_day, open_lossless_save_on_day, open_on_day, playing }
+import ../rules/sound
 
 with test_tabs, Speaker = FakeSpeaker {}
 
@@ -85,7 +86,7 @@ test "a roar lasts its full time, whatever the keeper does while she stays at th
   tab = open_on_day(1)
   for key in ["1", "k"] { tab.press(key) }
   wait(1s)
-  control = each("1", "k", "f", "a", "s", "l", "Captions", "Ears only", "Apiary")
+  control = each("1", "k", "f", "a", "s", "l", "q", "Captions", "Ears only", "Apiary")
   if control.size == 1 { tab.press(control) } else { tab.click(control) }
   wait(3200ms)
   expect roars() == 1
@@ -101,4 +102,61 @@ test "a roar ends with its day, and a tab only roars at its own knock" {
   expect roars() == 0
   second.click("Knock once")
   expect roars() == 1
+}
+
+fn is_playing(layer: sound.Layer) -> Bool {
+  playing() is [:hum(notes)] and notes.any(note => note.layer == layer)
+}
+
+test "Alder moans on the day that it's given the queen, and not after a reload and the night" {
+  tab = open_on_day(14)
+  for label in ["Listen to Alder", "Give the queen"] { tab.click(label) }
+  expect is_playing(:searching) and is_playing(:rearing) and not is_playing(:warming)
+  expect tab.count(css(".alder .cage")) == 1 and tab.count(css(".cage, .comb")) == 1
+  helpers.reload(tab)
+  for name in ["Bramble", "Clover", "Alder"] {
+    tab.click("Listen to {name}")
+    expect tab.is_disabled("Give the queen")
+  }
+
+  end_day(tab)
+  expect is_playing(:nursing) and not is_playing(:searching) and not is_playing(:rearing)
+  expect tab.is_visible("No spare queen left") and tab.count(css(".cage")) == 0
+  for label in ["Recordings", "Alder, day 14"] { tab.click(label) }
+  expect tab.has_text(css(".story"), "You listened and gave it the queen.")
+  expect tab.count(css(".mark")) == 1 and tab.count(css("[aria-pressed=true] .mark")) == 1
+}
+
+// These have dead cells, living cells, a queen, and a queen who'll die tonight.
+test "the queen's button and its message are the same whatever is inside" {
+  (day, name) = each((14, "Alder"), (3, "Clover"), (1, "Bramble"), (13, "Alder"))
+  tab = open_on_day(day)
+  tab.click("Listen to {name}")
+  expect tab.attribute("Give the queen", "aria-description") == "Your one spare queen"
+  tab.click("Give the queen")
+  expect tab.is_visible("You set the queen's cage at {name}'s door.")
+  expect tab.attribute("Give the queen", "aria-description") == "Done for today"
+}
+
+test "two tabs share the one spare queen" {
+  (first, second) = (open_on_day(1), open_tab("/"))
+  first.press("1")
+  second.press("2")
+  for tab in [first, second] { tab.press("q") }
+  expect second.count(css(".cage")) == 1 and second.count(css(".alder .cage")) == 1
+}
+
+test "an older season has no spare queen, and its key does nothing" {
+  tab = if each(true, false) {
+    open_lossless_save_on_day(3)
+  } else {
+    helpers.open_old_save_on_day(3)
+  }
+
+  tab.click("Listen to Clover")
+  before = (tab.screen(), tab.stored(:local, "diary"))
+  tab.press("q")
+  expect (tab.screen(), tab.stored(:local, "diary")) == before and not is_playing(:searching)
+  tab.click("Keyboard shortcuts")
+  expect tab.screen().contains("End the day") and not tab.screen().contains("Give the queen")
 }

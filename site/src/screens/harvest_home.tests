@@ -157,3 +157,21 @@ test "a season that loses a colony is never praised, whatever else went well" {
     .starts_with("Not every colony came through.")
   expect open_on_day(25).has_text(css(".verdict"), "Not every colony came through.")
 }
+
+test "a save from before the losses has none, until the season is tried again" {
+  set_time_limit(120s)
+
+  // This is text that the page wrote under the second rules.
+  tab = helpers.open_save(`{"seed":5,"rules":"second","moves":[{"tend":["clover","listen"]}]}`)
+  for label in ["Season", "Skip to the harvest", "Leave them to it"] { tab.click(label) }
+  expect tab.is_visible("11 jars of honey") and tab.count(css(".ending")) == 0
+  for label in ["Recordings", "Clover, day 15"] { tab.click(label) }
+  expect tab.has_text(css(".story"), "It swarmed that evening.")
+  expect tab.count(css(".bar .searching")) == 0
+
+  for label in ["Apiary", "Season", "Try this season again", "Start again"] { tab.click(label) }
+  for label in ["Season", "Skip to the harvest", "Leave them to it"] { tab.click(label) }
+  expect tab.is_visible("12 jars of honey") and tab.is_visible("Alder is dead, and gives no jars.")
+  tab.click("Recordings")
+  expect tab.count(css(".take[aria-label^=Clover] .searching")) == 6
+}

@@ -19,15 +19,20 @@ const commands: List<Command<Shortcut>> = [
   Command { id: :change(:give(:add_box)), label: "Add space", keys: "a" },
   Command { id: :change(:give(:shade)), label: "Shade", keys: "s" },
   Command { id: :change(:look_inside), label: "Look inside", keys: "l" },
+  Command { id: :change(:give(:give_queen)), label: "Give the queen", keys: "q" },
   Command { id: :change(:end_day), label: "End the day", keys: "e" },
 ]
+
+live offered = commands.filter(
+  command => command.id != :change(:give(:give_queen)) or game.now.rules.has_losses()
+)
 
 var listener = shortcuts.Listener()
 
 pub fn press(key: KeyEvent) {
   // Nothing can be undone, so a key that's held down counts once.
   if key.repeat or game.now.is_over() { return }
-  shortcut = @listener.press(key, commands) else return
+  shortcut = @listener.press(key, @offered) else return
   match shortcut {
     :listen(name) => game.listen(name)
     :knock => game.knock(game.keeper_at else return)
@@ -50,6 +55,6 @@ pub view KeysHelp() {
     popup_label="Keys for the apiary"
   >
     view label() { <Icon name={icons.keyboard}/> }
-    <shortcuts.Sheet commands={commands}/>
+    <shortcuts.Sheet commands={@offered}/>
   </menus.Popover>
 }

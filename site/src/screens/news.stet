@@ -27,7 +27,9 @@ pub fn mishaps(now: Season) -> List<Text> {
     } else if outcome.starved > 0 {
       lines.push("The last of {name.label}'s bees have starved.")
     } else if yesterday.morning.is_alive() and not hive.bees.is_alive() {
-      lines.push("{name.label} has died out. The last of its bees grew old, with none to follow them.")
+      lines.push(
+        "{name.label} has died out. The last of its bees grew old, with none to follow them."
+      )
     }
   }
 

@@ -3,13 +3,13 @@ import ../rules/season { Deed, Name, Season }
 import ./vocabulary
 
 table in_the_past(deed: Deed) -> Text {
-  :listen    => "listened"
-  :knock     => "knocked"
-  :feed      => "fed it"
-  :add_box   => "added a box"
-  :shade     => "shaded it"
-  :open      => "looked inside"
-  :cut_cells => "cut out the queen cells"
+  :listen     => "listened"
+  :knock      => "knocked"
+  :feed       => "fed it"
+  :add_box    => "added a box"
+  :shade      => "shaded it"
+  :open       => "looked inside"
+  :cut_cells  => "cut out the queen cells"
   :give_queen => "gave it the queen"
 }
 

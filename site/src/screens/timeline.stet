@@ -23,7 +23,7 @@ table mark(deed: Deed) -> icons.Drawing? {
   :shade            => icons.umbrella
   :open             => icons.eye
   :cut_cells        => icons.scissors
-  :give_queen => icons.crown
+  :give_queen       => icons.crown
 }
 
 pub view Timeline(chosen: (Name, Size), on.choose: (Name, Size)) {
