@@ -40,6 +40,26 @@ pub view Comb(bees: Colony, singled_out: Layer? = none) {
         transform="translate({bee.cell.x()} {bee.cell.y()}) rotate({index * 137 % 140 - 70})"
       />
     }
+    if bees.is_alive() and bees.has_queen() {
+      throne = comb_layout.brood_nest(bees)
+      <g class="queen" class.dimmed={singled_out is not none} transform="translate({throne.x()} {throne.y()})">
+        <circle r="17"/>
+        <use href="#bee" transform="scale(1.4 1.7)"/>
+      </g>
+    }
+    // Emergency cells are built out sideways from a worker's cell, so they're crooked.
+    if bees.queen is :in_cells(cells, _) {
+      for index in 0..queen_cells {
+        <g
+          class="emergency-cell {cells.name}"
+          class.piping={index < bees.piping_queens()}
+          transform="translate({8 + 34 * index} {@floor})"
+        >
+          <path d="M-9 0h16q13 3 13 18q0 14-8 14t-8-14q-13-2-13-18Z"/>
+          if cells == :dead { <path d="M7 14l10 10M17 14l-10 10"/> }
+        </g>
+      }
+    }
     if bees.cell_age > 0 {
       for index in 0..queen_cells {
         <path

@@ -24,6 +24,9 @@ pub fn honey(bees: Colony) -> List<Cell> {
   filled
 }
 
+// The middle of the nurses, where the queen is drawn.
+pub fn brood_nest(bees: Colony) -> Cell { Cell { column: 11, row: rows(bees) * 45 / 100 } }
+
 // Each job gathers round a column, and a percentage of the way down. Earlier jobs choose first.
 const stations: List<(Job, Int, Int)> = [
   (:rearing, 2, 100),

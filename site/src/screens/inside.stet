@@ -4,17 +4,30 @@ import widgets/dialog
 
 import ../game
 import ../pictures/comb { Comb }
-import ../rules/colony { Colony }
+import ../rules/colony { Colony, Queen }
 import ../rules/rulebook { Rules }
 import ../rules/season { Name }
 import ./truth { RollCall, Tally, Vitals }
 import ./vocabulary { price_of_a_look }
 
 // Lifting the roof lets the heat out, so this tells how things stood before that.
-fn findings(morning: Colony, rules: Rules) -> Text {
+fn findings(morning: Colony, now: Colony, rules: Rules) -> Text {
   if not morning.is_alive() { return "There's nothing here but empty comb." }
-  price = price_of_a_look(rules).in_full
+  price: Text = match now.queen {
+    :laying => price_of_a_look(rules).in_full
+    :in_cells(_, _) => "a day's foraging and holds its cells back a day"
+    :gone => "a day's foraging"
+  }
+
   "This morning the colony was {truth.diagnosis(morning)}. Now it's chilled, which costs {price}."
+}
+
+table advice(queen: Queen, were_cells_cut: Bool) -> Str {
+  :laying               | true  => "The queen cells are gone. A crowded colony will start new ones."
+  :laying               | false => ""
+  :in_cells(:living, _) | _     => "These cells hold its next queen. Cutting them out can doom the colony."
+  :in_cells(:dead, _)   | _     => "These cells will never hatch. Only a spare queen can save it."
+  :gone                 | _     => "It will build no more cells. Only a spare queen can save it."
 }
 
 pub view Inside(name: Name) {
@@ -23,7 +36,7 @@ pub view Inside(name: Name) {
 
   <dialog.Dialog class="inside" aria-label="Inside {name.label}" on.close={game.close_hive()}>
     <h2>"Inside {name.label}"</h2>
-    <p class="muted">{findings(game.now.hive(name).this_morning, game.now.rules)}</p>
+    <p class="muted">{findings(game.now.hive(name).this_morning, @bees, game.now.rules)}</p>
     <div class="findings">
       <div><Comb bees={@bees}/><Vitals bees={@bees}/></div>
       <RollCall bees={@bees}>
@@ -32,18 +45,18 @@ pub view Inside(name: Name) {
     </div>
     <footer>
       <p role="status">
-        if @were_cells_cut {
-          "The queen cells are gone. A crowded colony will start new ones."
-        }
+        if @bees.is_alive() { {advice(@bees.queen, @were_cells_cut)} }
       </p>
-      if game.now.refusal(name, :cut_cells) is none { <CutButton name={name}/> }
+      if game.now.refusal(name, :cut_cells) is none {
+        <CutButton name={name} is_advised={@bees.has_queen()}/>
+      }
       <button autofocus on.click={game.close_hive()}>"Close the hive"</button>
     </footer>
   </dialog.Dialog>
 }
 
-view CutButton(name: Name) {
-  <button class="primary" on.click={_ = game.tend(name, :cut_cells)}>
+view CutButton(name: Name, is_advised: Bool) {
+  <button class.primary={is_advised} on.click={_ = game.tend(name, :cut_cells)}>
     <Icon name={icons.scissors}/>"Cut out the queen cells"
   </button>
 }

@@ -1,4 +1,4 @@
-import test_tabs { css, open_tab, role, wait }
+import test_tabs { BrowserTab, css, open_tab, role, wait }
 
 import ../audio/speaker { Speaker }
 import ../helpers { FakeSpeaker, end_day, open_after, open_old_save_on_day, open_on_day }
@@ -93,4 +93,53 @@ test "a look inside a dead hive isn't said to cost anything" {
   tab = open_after(look + look + look + look)
   tab.click("Listen to Alder")
   expect tab.attribute("Look inside", "aria-description") == "There are no bees"
+}
+
+// The words, and how many queens, swarm cells, living emergency cells and dead ones are drawn.
+fn succession(tab: BrowserTab) -> (Text, List<Int>) {
+  drawn = [
+    tab.count(css(".queen")), tab.count(css(".queen-cell")),
+    tab.count(css(".emergency-cell.living")), tab.count(css(".emergency-cell.dead")),
+  ]
+  (tab.texts(css(".succession")).join(" "), drawn.map(count => Int(count)))
+}
+
+const successions: List<(Int, Text, (Text, List<Int>))> = [
+  (1, "Clover", ("A queen, and no queen cells.", [1, 0, 0, 0])),
+  (8, "Bramble", ("A queen, and living swarm cells.", [1, 3, 0, 0])),
+  (3, "Clover", ("No queen, and living emergency cells.", [0, 0, 3, 0])),
+  (14, "Alder", ("No queen, and dead emergency cells.", [0, 0, 0, 3])),
+]
+
+test "an open hive and that day's recording show and say its queen and cells, and the next is sealed" {
+  set_time_limit(120s)
+  (day, name, expected) = each(successions)
+  tab = open_on_day(day)
+  for label in ["Listen to {name}", "Look inside"] { tab.click(label) }
+  expect succession(tab) == expected
+  tab.click("Close the hive")
+  for _ in 0..2 { end_day(tab) }
+  for label in ["Recordings", "{name}, day {day}"] { tab.click(label) }
+  expect succession(tab) == expected
+  tab.click("{name}, day {day + 1}")
+  expect tab.is_visible("The truth is sealed") and succession(tab) == ("", [0, 0, 0, 0])
+}
+
+test "the keeper is warned off living emergency cells, and isn't promised new ones" {
+  tab = open_on_day(7)
+  for label in ["Listen to Clover", "Look inside"] { tab.click(label) }
+  expect tab.count(css(".emergency-cell.piping")) == 1 and not tab.has_text(role(:dialog), "swarm")
+  expect tab.has_text(role(:dialog), "costs a day's foraging and holds its cells back a day.")
+  expect tab.has_text(role(:dialog), "Cutting them out can doom the colony.")
+  expect tab.count(css(".inside .primary")) == 0
+  tab.click("Cut out the queen cells")
+  expect succession(tab) == ("No queen, and no queen cells.", [0, 0, 0, 0])
+  expect tab.is_visible("It will build no more cells. Only a spare queen can save it.")
+}
+
+test "a dead hive shows no queen, and no advice" {
+  look: List<Move> = [:tend(:alder, :open), :end_day]
+  tab = open_after(if each(true, false) { look + look + look + look } else { helpers.nights(23) })
+  for label in ["Listen to Alder", "Look inside"] { tab.click(label) }
+  expect succession(tab) == ("", [0, 0, 0, 0]) and not tab.has_text(role(:dialog), "queen")
 }

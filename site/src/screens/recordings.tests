@@ -304,3 +304,16 @@ test "whatever was done and in whatever order, a recording is what an early rise
     expect impressions(tab) == at_dawn
   }
 }
+
+test "the moan is captioned, and can be heard alone" {
+  tab = open_on_day(25)
+  for label in ["Recordings", "Clover, day 3", "Captions"] { tab.click(label) }
+  expect_to_play(tab, colony_on_day(3, :clover))
+  expect tab.texts(css("figcaption")) == ["clear swoops, faint rattle, clear ticking, loud moan"]
+  expect tab.count(css(".comb .bee.searching")) == 71
+  tab.click("Searchers: 71")
+  expect playing() is [:hum(notes)]
+    and notes.size == 8
+    and notes.all(note => note.layer == :searching)
+  expect tab.count(css(".bee.dimmed")) == 142 - 71 and tab.texts(css("figcaption")) == ["loud moan"]
+}

@@ -1,3 +1,4 @@
+.succession { margin-bottom: 0.5rem; font: italic 1.15rem var(--font-heading) }
 .vitals { display: flex; flex-wrap: wrap; justify-content: space-between; gap: 0.25rem 1rem; margin: 0 }
 dt { color: var(--muted-foreground); font-size: 0.8rem }
 dd { margin: 0; font: 600 1.25rem var(--font-heading) }

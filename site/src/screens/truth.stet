@@ -9,7 +9,9 @@ pub fn diagnosis(bees: Colony) -> Text {
   if not bees.has_queen() { troubles.push("queenless") }
   if bees.is_hungry() { troubles.push("hungry") }
   if bees.count(:warming) > 0 { troubles.push("cold") }
-  if bees.count(:fanning) > 0 {
+
+  // A small queenless colony may have nobody left to fan.
+  if bees.is_hot() or bees.count(:fanning) > 0 {
     troubles.push(if bees.is_hot() { "too hot" } else { "warm" })
   }
 
@@ -24,7 +26,19 @@ pub fn diagnosis(bees: Colony) -> Text {
   vocabulary.listed(troubles) else "content"
 }
 
+fn queen_and_cells(bees: Colony) -> Text {
+  match bees.queen {
+    :laying if bees.cell_age > 0 => "A queen, and living swarm cells."
+    :laying => "A queen, and no queen cells."
+    :in_cells(cells, _) => "No queen, and {cells.name} emergency cells."
+    :gone => "No queen, and no queen cells."
+  }
+}
+
 pub view Vitals(bees: Colony) {
+  if bees.is_alive() {
+    <p class="succession" class.danger={not bees.has_queen()}>{queen_and_cells(bees)}</p>
+  }
   <dl class="vitals">
     <div><dt>"Workers"</dt><dd>"{bees.workers.size}"</dd></div>
     if bees.is_alive() {
