@@ -50,9 +50,24 @@ view DeedButton(label: Str, icon: icons.Drawing, tip: Str, note: Str, refusal: R
   </button>
 }
 
+// A tip is the same at every hive, so that it tells nothing of what's inside.
+data Cues { for_space: Text, for_a_look: Text }
+
+fn cues_for(has_losses: Bool) -> Cues {
+  if has_losses {
+    Cues {
+      for_space: "For a loud growl, or ticking with no moan",
+      for_a_look: "For toots with no moan, or when you have to know. Emergency cells lose a day.",
+    }
+  } else {
+    Cues { for_space: "For a loud growl, or ticking", for_a_look: "For toots, or when you have to know." }
+  }
+}
+
 pub view CareButtons(name: Name) {
   live bees = game.now.hive(name).bees
   live price = price_of_a_look(game.now.rules)
+  live cues = cues_for(game.now.rules.has_losses())
 
   <div class="deeds">
     <DeedButton
@@ -66,7 +81,7 @@ pub view CareButtons(name: Name) {
     <DeedButton
       label="Add space"
       icon={icons.package_plus}
-      tip="For a loud growl, or ticking"
+      tip={@cues.for_space}
       note={game.now.boxes_left.with_noun("spare box", "spare boxes")}
       refusal={game.now.refusal(name, :add_box)}
       on.press={give(name, :add_box)}
@@ -82,7 +97,7 @@ pub view CareButtons(name: Name) {
     <DeedButton
       label="Look inside"
       icon={icons.eye}
-      tip="For toots, or when you have to know. It chills the hive, and costs {@price.in_full}."
+      tip="{@cues.for_a_look} It chills the hive, and costs {@price.in_full}."
       note={
         if not @bees.is_alive() {
           "{excuse(:no_bees)}"

@@ -6,11 +6,12 @@ import ../rules/examples { Example }
 import ../rules/sound { Sound }
 import ./turntable { Turntable }
 
-table Guess | label: Str | example: Example | clue: Str {
-  hungry    | "Hungry"   | :hungry          | "Those falling whimpers are workers begging for food."
-  hot       | "Hot"      | :hot             | "That rush of air is workers fanning the nest."
-  swarming  | "Swarming" | :swarming        | "Idle workers growl, rearers tick, and a young queen toots."
-  content   | "Content"  | :content         | "There are only nurses, foragers and dancers."
+table Guess | label: Str  | example: Example | clue: Str {
+  hungry    | "Hungry"    | :hungry          | "Those falling whimpers are workers begging for food."
+  hot       | "Hot"       | :hot             | "That rush of air is workers fanning the nest."
+  swarming  | "Swarming"  | :swarming        | "Idle workers growl, rearers tick, and a young queen toots, with no moan."
+  queenless | "Queenless" | :queenless       | "That wavering moan is workers searching for their queen. With it, ticking foretells no swarm."
+  content   | "Content"   | :content         | "There are only nurses, foragers and dancers."
 }
 
 // Colonies come in this many sizes, so that no answer can be learned by heart.
@@ -58,7 +59,9 @@ pub view EarTest() {
       if @asked > 0 { <p class="score muted">"{@right} of {@asked} right"</p> }
     } else {
       <Icon name={icons.ear}/>
-      <p>"Tell hunger, heat and swarming apart, with no trace to help and no bees at stake."</p>
+      <p>
+        "Tell hunger, heat, swarming and a lost queen apart, with no trace to help and no bees at stake."
+      </p>
       <button class="primary" on.click={deal()}>"Play a colony"</button>
     }
   </section>
@@ -79,7 +82,9 @@ test "every mystery colony has its own clue's sounds, and no other's" {
   heard = answer.sound(each(0..sizes))
   expect (heard.voices(:begging) > 0) == (answer == :hungry)
   expect (heard.voices(:fanning) > 0) == (answer == :hot)
-  for layer in [sound.Layer.idling, :rearing, :piping] {
+  expect (heard.voices(:searching) > 0) == (answer == :queenless)
+  expect (heard.voices(:rearing) > 0) == (answer is :swarming | :queenless)
+  for layer in [sound.Layer.idling, :piping] {
     expect (heard.voices(layer) > 0) == (answer == :swarming)
   }
 }

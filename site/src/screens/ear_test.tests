@@ -7,6 +7,7 @@ with test_tabs, Speaker = FakeSpeaker {}
 
 fn guess_by_ear() -> Text {
   [:hum(notes)] = playing() else panic("one hum should be playing")
+  if notes.any(note => note.layer == :searching) { return "Queenless" }
   if notes.any(note => note.layer == :begging) { return "Hungry" }
   if notes.any(note => note.layer == :fanning) { return "Hot" }
   if notes.any(note => note.layer == :idling) { "Swarming" } else { "Content" }
@@ -32,7 +33,7 @@ test "an answer doesn't always sound the same, so it can't be learned by heart" 
   tab = open_tab("/")
   for label in ["Ear test", "Play a colony"] { tab.click(label) }
   var heard = List<Clip>()
-  for _ in 0..20 {
+  for _ in 0..5 * Guess.all.size {
     if not heard.has(playing()[0]) { heard.push(playing()[0]) }
     for label in ["Hot", "Next colony"] { tab.click(label) }
   }

@@ -20,12 +20,16 @@
 .entry i::first-letter { text-transform: uppercase }
 .entry small { grid-column: 1 / -1; color: var(--muted-foreground); font-size: 0.875rem; line-height: 1.35 }
 
+.choices { gap: 0.4rem; font-size: 0.875rem; line-height: 1.35 }
+.choices ul { margin: 0; padding-inline-start: 1.1rem }
+
 .bench { flex: 1; display: grid; align-content: center; gap: 0.75rem; text-align: center }
 .bench > :global(svg) { justify-self: center; width: 3rem; height: 3rem; color: var(--honey); stroke-width: 1.3 }
 .segmented { justify-self: center }
 
 @media (min-width: 44rem) {
   .entries { grid-template-columns: repeat(3, 1fr) }
+  .choices { grid-column: span 2 }
 }
 
 @media (min-width: 72rem) {

@@ -1,6 +1,7 @@
 // Teaches each layer of the hum, from example colonies whose bees are really doing that job.
 import icons { Icon }
 
+import ../game
 import ../pictures/disc { Disc }
 import ../rules/examples { Example }
 import ../rules/sound { Layer, Roar, Sound }
@@ -29,17 +30,17 @@ const entries: List<Entry> = [
   Entry {
     layer: :idling,
     example: :crowded,
-    meaning: "Crowding, the first warning of a swarm. They have no comb to work on. Add space once it's loud.",
+    meaning: "Crowding. With no moan, it's the first warning of a swarm. They have no comb to work on. Add space once it's loud.",
   },
   Entry {
     layer: :rearing,
     example: :swarming,
-    meaning: "The second warning. They're building queen cells. Space still works, until you hear toots.",
+    meaning: "Queen cells. With no moan, it's the second warning, and space still works until you hear toots. With a moan, it foretells no swarm.",
   },
   Entry {
     layer: :piping,
     example: :swarming,
-    meaning: "The last warning. They swarm tonight or tomorrow, unless you look inside and cut out the cells.",
+    meaning: "With no moan, they swarm tonight or tomorrow, unless you look inside and cut out the cells. With a moan, a new queen is coming, so leave them be.",
   },
   Entry {
     layer: :nursing,
@@ -81,6 +82,7 @@ pub view FieldGuide() {
           <small>{entry.meaning}</small>
         </button>
       }
+      <Choices/>
     </div>
     <section class="panel" aria-label="Listening bench">
       <div class="bench">
@@ -102,6 +104,33 @@ pub view FieldGuide() {
       <ReplayedKnock label="Starving" roar={Roar.of(Example.hungry.colony())}/>
     </section>
   </div>
+}
+
+view Choices() {
+  <section class="panel choices" aria-label="At a moan">
+    <h3>"At a moan, you have three choices"</h3>
+    <p class="muted">
+      "The colony tries to rear a queen in emergency cells. Just one of a season's two losses has "
+      "dead cells, and they tick as living ones do. A colony that ends queenless gives no jars."
+    </p>
+    <ul>
+      <li>
+        <b>"Look inside"</b>" to see whether the cells are alive. That holds them back a day. "
+        "Cutting out living cells can doom the colony."
+      </li>
+      <li>
+        <b>"Wait for toots."</b>" Living cells toot on the moan's fifth and sixth days, or a day "
+        "later for each look, and then leave a queen. Dead ones never do."
+      </li>
+      <li>
+        <b>"Gamble your one spare queen."</b>" A colony with no queen and no living cells accepts "
+        "her that night. Any other kills her."
+      </li>
+    </ul>
+    if not game.now.rules.has_losses() {
+      <p>"Your season began under older rules, so it has no losses and no spare queen."</p>
+    }
+  </section>
 }
 
 view Sample(entry: Entry) {
