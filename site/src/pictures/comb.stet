@@ -42,7 +42,11 @@ pub view Comb(bees: Colony, singled_out: Layer? = none) {
     }
     if bees.is_alive() and bees.has_queen() {
       throne = comb_layout.brood_nest(bees)
-      <g class="queen" class.dimmed={singled_out is not none} transform="translate({throne.x()} {throne.y()})">
+      <g
+        class="queen"
+        class.dimmed={singled_out is not none}
+        transform="translate({throne.x()} {throne.y()})"
+      >
         <circle r="17"/>
         <use href="#bee" transform="scale(1.4 1.7)"/>
       </g>

@@ -139,6 +139,10 @@ fn Colony.needs(self) -> List<Need> {
   ]
 }
 
+pub spec fn searches_if_queenless(bees: Colony) -> Bool {
+  (bees.count(:searching) > 0) == (bees.workers.size > 0 and bees.queen != :laying)
+}
+
 // Gives every worker the job that the colony now needs of her.
 pub fn Colony.set_to_work(edit self) {
   claim identical(self, Colony { ..old self, workers: @workers })
@@ -146,6 +150,7 @@ pub fn Colony.set_to_work(edit self) {
   claim young(@workers) == old young(@workers)
   claim newborn(@workers) == old newborn(@workers)
   claim if @was_opened { @count(:foraging) == 0 and @count(:dancing) == 0 }
+  claim searches_if_queenless(self)
 
   needs = @needs()
   jobs.share_out(edit @workers, needs, if @was_opened { :warming } else { :foraging })
@@ -165,6 +170,9 @@ pub fn Colony.receive(edit self, care: Care) {
   claim young(@workers) == old young(@workers)
   claim @stores >= old @stores
   claim @cell_age == if care == :cut_cells { 0 } else { old @cell_age }
+  claim @queen == if care == :cut_cells and old @queen != :laying { :gone } else { old @queen }
+  claim @has_cage == (care == :give_queen or old @has_cage)
+  claim searches_if_queenless(self)
   claim @was_opened == (care == :open or old @was_opened)
   claim if @was_opened { @count(:foraging) == 0 and @count(:dancing) == 0 }
   claim if care == :open and not old @was_opened { @temperature() <= old @temperature() - 6 }

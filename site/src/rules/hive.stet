@@ -38,6 +38,27 @@ pub type Hive {
   claim @bees.workers.size == @this_morning.workers.size and @bees.stores >= @this_morning.stores
   claim colony.young(@bees.workers) == colony.young(@this_morning.workers)
   claim if @bees.was_opened { @bees.count(:foraging) == 0 and @bees.count(:dancing) == 0 }
+  // A living colony moans exactly when it has no queen, at the hive and in every recording.
+  claim moans_if_queenless(@bees) and moans_if_queenless(@this_morning)
+  claim every recording in @recordings { moans_if_queenless(recording.morning) }
+  // A colony that has no queen in the morning neither hatches brood nor swarms that night.
+  claim every day in 1..@recordings.size {
+    needs_a_queen(@recordings[day - 1], @recordings[day].morning)
+  }
+  claim if @recordings.size > 0 {
+    needs_a_queen(@recordings[@recordings.size - 1], @this_morning)
+  }
+  // That holds because a queen comes or goes only at night.
+  claim (@bees.queen == :laying) == (@this_morning.queen == :laying)
+
+spec fn moans_if_queenless(bees: Colony) -> Bool {
+  (Sound.of(bees).voices(:searching) > 0) == (bees.workers.size > 0 and bees.queen != :laying)
+}
+
+spec fn needs_a_queen(day: Recording, next_morning: Colony) -> Bool {
+  day.morning.queen == :laying
+    or (colony.newborn(next_morning.workers) == 0 and not day.outcome.has_swarmed)
+}
 
 // With no swarm, a colony shrinks only by old age, or by hunger on a day without a meal for each.
 spec fn accounts_for(day: Recording, next_morning: Colony) -> Bool {
@@ -56,7 +77,7 @@ spec fn is_warning(bees: Colony) -> Bool {
   Sound.of(bees).voices(:idling) >= 8 and Sound.of(bees).voices(:rearing) >= 5
 }
 
-// A hive starts closed, and with no queen cells.
+// A hive starts closed, and with no swarm cells.
 pub fn Hive.new(take bees: Colony) -> Hive {
   claim result.recordings.is_empty() and identical(result.this_morning, result.bees)
 
@@ -91,6 +112,11 @@ pub fn Hive.pass_night(edit self, tomorrow: Weather, rules: Rules, loss: Cells? 
   // The night's brood goes by the colony as the keeper left it.
   claim if @bees.is_alive() {
     colony.newborn(@bees.workers) == night.eggs_hatched(old @bees, rules)
+  }
+
+  // So does whether it wakes with a queen.
+  claim if @bees.is_alive() {
+    (@bees.queen == :laying) == (loss is none and night.will_have_queen(old @bees))
   }
 
   outcome = night.pass(edit @bees, @this_morning, tomorrow, rules, loss: loss)

@@ -28,13 +28,26 @@ pub fn share_out(edit workers: List<Worker>, needs: [Need], spare: Job) {
     worker.job == spare or any need in needs { need.job == worker.job and need.workers > 0 }
   }
 
-  for rank in 0..workers.size { workers[rank].job = job_at(rank, needs) else spare }
+  claim if workers.size > 0 and needs.size > 0 and needs[0].workers > 0 {
+    workers[0].job == needs[0].job
+  }
+
+  for rank in 0..workers.size {
+    invariant rank == 0
+      or needs.size == 0
+      or needs[0].workers <= 0
+      or workers[0].job == needs[0].job
+
+    workers[rank].job = job_at(rank, needs) else spare
+  }
 }
 
 fn job_at(rank: Size, needs: [Need]) -> Job? {
   claim if result is some(job) {
     any need in needs { need.job == job and need.workers > 0 }
   }
+
+  claim if needs.size > 0 and rank < needs[0].workers { result == needs[0].job }
 
   var ahead: Size = rank
   for need in needs {

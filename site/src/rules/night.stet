@@ -4,6 +4,8 @@ import ./jobs { Worker }
 import ./rulebook { Rules }
 import ./weather { Weather }
 
+part secrecy
+
 // A starving colony that falls below this many workers can't carry on.
 const fewest_workers = 30
 
@@ -23,7 +25,8 @@ pub fn pass(
     == (old bees.has_queen() and old bees.cell_age == colony.swarming_age and survivors > 0)
   claim bees.cell_age
     == if bees.is_alive() and loss is none { next_cell_age(morning, old bees) } else { 0 }
-  claim not bees.was_opened
+  claim not bees.was_opened and not bees.has_cage
+  claim colony.searches_if_queenless(bees)
   claim if old bees.count(:foraging) == 0 and old bees.count(:dancing) == 0 { result.gathered == 0 }
 
   // The stores gain just what's reported as gathered, less a meal each, and a swarm takes half.
@@ -39,6 +42,17 @@ pub fn pass(
   claim if bees.is_alive() {
     colony.newborn(bees.workers) == eggs_hatched(old bees, rules)
   }
+
+  // Nothing hatches without a queen.
+  claim old bees.queen == :laying or colony.newborn(bees.workers) == 0
+
+  // A queen dies only by a loss. A new one comes from ripe living cells, or is the spare.
+  claim if bees.is_alive() {
+    (bees.queen == :laying) == (loss is none and will_have_queen(old bees))
+  }
+
+  // With no loss she stays, even in a colony that dies, so an older season is never queenless.
+  claim old bees.queen != :laying or loss is not none or bees.queen == :laying
 
   gathered = gathering(bees)
   are_cells_ripe = bees.has_queen() and bees.cell_age == colony.swarming_age
@@ -57,6 +71,14 @@ pub fn pass(
   bees.has_cage = false
   bees.set_to_work()
   Outcome { gathered, starved, has_swarmed }
+}
+
+pub spec fn will_have_queen(evening: Colony) -> Bool {
+  match evening.queen {
+    :laying => true
+    :in_cells(:living, age) => age == 6 and not evening.was_opened
+    else => evening.has_cage
+  }
 }
 
 // A dancer leads others to the best flowers, which is worth two foragers.

@@ -58,6 +58,10 @@ pub type Season {
 }
   // Each hive has one recording for each day that has ended, so a day's number finds its recording.
   claim every kept in @hives { kept.recordings.size == @day }
+  // An older season has no spare queen, and never loses one.
+  claim if @rules is :first | :second {
+    not @has_spare_queen and every kept in @hives { kept.bees.queen == :laying }
+  }
 
 // Each season has one prolific queen, one light larder and one sun trap, and they may fall to any
 // of the hives.
@@ -156,6 +160,26 @@ pub fn Season.play(edit self, move: Move) {
       not @hive(name).bees.is_alive()
         or colony.newborn(@hive(name).bees.workers)
           == night.eggs_hatched(old @hive(name).bees, @rules)
+    }
+  }
+
+  // There's one spare queen. She goes to the hive that's named, and doesn't come back.
+  spec is_given = move is :tend(name, :give_queen) and old @refusal(name, :give_queen) is none
+  claim @has_spare_queen == (old @has_spare_queen and not is_given)
+  claim if move is :tend(name, _) {
+    every other: Name {
+      @hive(other).bees.has_cage
+        == (old @hive(other).bees.has_cage or (other == name and is_given and old @has_spare_queen))
+    }
+  }
+
+  // A living colony wakes with a queen just when one is due, and it wasn't the night of its loss.
+  claim if move == :end_day and not old @is_over() {
+    every name: Name {
+      not @hive(name).bees.is_alive()
+        or (@hive(name).bees.queen == :laying)
+          == (night.will_have_queen(old @hive(name).bees)
+            and losses.on_night(@seed, @rules, Int(name), @day) is none)
     }
   }
 

@@ -60,7 +60,10 @@ fn cues_for(has_losses: Bool) -> Cues {
       for_a_look: "For toots with no moan, or when you have to know. Emergency cells lose a day.",
     }
   } else {
-    Cues { for_space: "For a loud growl, or ticking", for_a_look: "For toots, or when you have to know." }
+    Cues {
+      for_space: "For a loud growl, or ticking",
+      for_a_look: "For toots, or when you have to know.",
+    }
   }
 }
 

@@ -53,10 +53,16 @@ pub view Invitation() {
       <div class="begging"><dt>"Falling whimpers"</dt><dd>"They're hungry. Feed them."</dd></div>
       <div class="fanning"><dt>"A rush of air"</dt><dd>"They're hot. Shade them."</dd></div>
       if game.now.rules.has_losses() {
-        <div class="idling"><dt>"Growl, ticking, no moan"</dt><dd>"They'll swarm. Add space."</dd></div>
-        <div class="searching"><dt>"A wavering moan"</dt><dd>"No queen. See the field guide."</dd></div>
+        <div class="idling">
+          <dt>"Growl, ticking, no moan"</dt><dd>"They'll swarm. Add space."</dd>
+        </div>
+        <div class="searching">
+          <dt>"A wavering moan"</dt><dd>"No queen. See the field guide."</dd>
+        </div>
       } else {
-        <div class="idling"><dt>"A growl, then ticking"</dt><dd>"They'll swarm. Add space."</dd></div>
+        <div class="idling">
+          <dt>"A growl, then ticking"</dt><dd>"They'll swarm. Add space."</dd>
+        </div>
       }
     </dl>
     <button class="primary" on.click={game.listen(:alder)}>"Start with Alder"</button>
