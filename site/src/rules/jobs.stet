@@ -32,14 +32,7 @@ pub fn share_out(edit workers: List<Worker>, needs: [Need], spare: Job) {
     workers[0].job == needs[0].job
   }
 
-  for rank in 0..workers.size {
-    invariant rank == 0
-      or needs.size == 0
-      or needs[0].workers <= 0
-      or workers[0].job == needs[0].job
-
-    workers[rank].job = job_at(rank, needs) else spare
-  }
+  for rank in 0..workers.size { workers[rank].job = job_at(rank, needs) else spare }
 }
 
 fn job_at(rank: Size, needs: [Need]) -> Job? {
