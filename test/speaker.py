@@ -23,12 +23,12 @@ LOUD = 0.02
 SILENT = 0.00001
 
 
-def record(tab, *steps, day=9):
+def record(tab, *steps, day=9, rules="first"):
     """Opens the page tests' season on that day, and returns the samples of each wait.
 
     A step is a control's label, a slider's label and value, seconds to wait, or a function of the tab.
     """
-    diary = json.dumps({"seed": 5, "moves": ["end_day"] * (day - 1)})
+    diary = json.dumps({"seed": 5, "rules": rules, "moves": ["end_day"] * (day - 1)})
     tab.load(f"{TAPE}\nlocalStorage.clear(); localStorage.diary = {json.dumps(diary)}")
     spans = []
     for step in steps:
@@ -82,6 +82,13 @@ def test_each_warning_of_a_swarm_reaches_the_speaker_at_its_pitch(tab):
     # Bramble is calm on day 1, growls on day 6, ticks on day 7 and toots on day 9.
     hums = {day: record(tab, "Listen to Bramble", 6, day=day)[0] for day in [1, 6, 7, 9]}
     for pitch, before, after in [(74, 1, 6), (3000, 6, 7), (570, 7, 9)]:
+        assert level_near(hums[after], pitch) > 1.7 * level_near(hums[before], pitch), pitch
+
+
+def test_the_moan_and_its_toots_reach_the_speaker(tab):
+    # Clover is calm on day 2, moans from day 3 and toots on day 7.
+    hums = {day: record(tab, "Listen to Clover", 6, day=day, rules="third")[0] for day in [2, 3, 6, 7]}
+    for pitch, before, after in [(235, 2, 3), (570, 6, 7)]:
         assert level_near(hums[after], pitch) > 1.7 * level_near(hums[before], pitch), pitch
 
 
