@@ -54,6 +54,7 @@ fn Player.make(edit self, gesture: Gesture) {
     :step_back => if @at.take() is some(name) { @tab.click("Listen to {name.label}") }
     :use(control, way) => {
       @press(if @at is none { :keyboard } else { way }, control.label, control.shortcut)
+      helpers.insist(@tab)
       @ask(control.deed)
     }
     :look_inside(_, _) if @at is none => @tab.press("l")

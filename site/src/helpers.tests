@@ -46,6 +46,11 @@ pub fn end_day(tab: BrowserTab) {
   wait(1s)
 }
 
+// Says yes, if the page is asking whether to waste something.
+pub fn insist(tab: BrowserTab) {
+  if tab.is_visible("Do it anyway") { tab.click("Do it anyway") }
+}
+
 // A fake speaker can't be called from a page that's unloading, so this silences the page first.
 pub fn reload(tab: BrowserTab) {
   tab.hide()

@@ -76,6 +76,7 @@ pub fn Colony.has_queen(self) -> Bool { @queen == :laying }
 pub fn Colony.has_cells(self) -> Bool { @cell_age > 0 or @queen is :in_cells(_, _) }
 pub fn Colony.is_crowded(self) -> Bool { @count(:idling) >= crowd }
 pub fn Colony.is_hungry(self) -> Bool { @stores < 2 * @workers.size }
+pub fn Colony.takes_syrup(self) -> Bool { @stores < days_of_syrup * @workers.size }
 pub fn Colony.is_hot(self) -> Bool { @temperature() > ideal_temperature }
 pub fn Colony.is_hot_when_shut(self) -> Bool { Colony { ..self, was_opened: false }.is_hot() }
 

@@ -1,9 +1,11 @@
 // The buttons with which the keeper acts on what she's heard.
 import icons { Icon }
+import widgets/dialog
 import widgets/toasts
 
 import ../game
 import ../rules/season { Deed, Name, Refusal }
+import ../rules/waste { Warning }
 import ./vocabulary { price_of_a_look }
 
 table excuse(refusal: Refusal) -> Str {
@@ -19,7 +21,31 @@ table excuse(refusal: Refusal) -> Str {
   :no_spare_queen => "No spare queen left"
 }
 
+table question(warning: Warning) -> Str {
+  :takes_no_syrup => "won't take any syrup. Feed it anyway?"
+}
+
 pub fn give(name: Name, deed: Deed) {
+  if not game.allows(name, deed) { return }
+  match waste.warning(game.now, name, deed) {
+    some(warning) => ask_first(name, deed, warning)
+    none => hand_over(name, deed)
+  }
+}
+
+action ask_first(name: Name, deed: Deed, warning: Warning) {
+  skip if running
+
+  is_sure = await dialog.confirm(
+    "{name.label} {question(warning)}",
+    accept: "Do it anyway",
+    decline: "Keep it",
+    is_destructive: true,
+  )
+  if is_sure { hand_over(name, deed) }
+}
+
+fn hand_over(name: Name, deed: Deed) {
   if not game.tend(name, deed) { return }
   notice = match deed {
     :feed => "You set a jar of syrup at {name.label}'s door."

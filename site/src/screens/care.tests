@@ -23,6 +23,7 @@ test "two tabs share the same syrup, and say when it's gone" {
   for (tab, name) in [(first, "Alder"), (second, "Bramble"), (first, "Clover")] {
     tab.click("Listen to {name}")
     tab.click("Feed")
+    helpers.insist(tab)
   }
 
   end_day(second)

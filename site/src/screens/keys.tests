@@ -7,7 +7,7 @@ with test_tabs, Speaker = FakeSpeaker {}
 
 test "a whole day can be played from the keyboard" {
   tab = open_on_day(1)
-  for key in ["2", "k", "f", "a", "s", "l", "escape", "e"] { tab.press(key) }
+  for key in ["2", "k", "f", "tab", "enter", "a", "s", "l", "escape", "e"] { tab.press(key) }
   wait(1s)
   tab.click("Recordings")
   expect tab.is_visible("Bramble on day 1")

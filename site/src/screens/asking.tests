@@ -1,0 +1,106 @@
+// The questions that come before a jar or the queen is wasted.
+import json
+import test_tabs { BrowserTab, css, wait }
+
+import ../audio/speaker { Speaker }
+import ../helpers { FakeSpeaker, nights, open_after, open_on_day }
+import ../rules/colony { Colony }
+import ../rules/season { Diary, Move, Name }
+
+with test_tabs, Speaker = FakeSpeaker {}
+
+const about_syrup = "Bramble won't take any syrup. Feed it anyway?"
+
+fn question(tab: BrowserTab) -> Text? { tab.texts(css("dialog.confirm h2")).first() }
+fn save(tab: BrowserTab) -> Text { tab.stored(:local, "diary") else "" }
+
+fn saved_bees(tab: BrowserTab, name: Name) -> Colony {
+  json.decode<Diary>(save(tab)).replay().hive(name).bees
+}
+
+fn size_and_meals(tab: BrowserTab, name: Name) -> (Int, Int) {
+  bees = saved_bees(tab, name)
+  (bees.workers.size, bees.stores)
+}
+
+fn open_on_first_day(rules: Str) -> BrowserTab {
+  helpers.open_save(`{"seed":5,"rules":"` + rules + `","moves":[]}`)
+}
+
+test "under any rules, Bramble is fed only after a yes, and Alder at once" {
+  set_time_limit(120s)
+  tab = open_on_first_day(each("first", "second", "third"))
+  tab.click("Listen to Bramble")
+  expect size_and_meals(tab, :bramble) == (142, 800)
+  before = save(tab)
+  tab.click("Feed")
+  expect question(tab) == about_syrup and save(tab) == before
+  expect tab.texts(css("dialog button")) == ["Keep it", "Do it anyway"]
+
+  message = "You set a jar of syrup at Bramble's door."
+  tab.click("Keep it")
+  expect tab.is_visible("3 jars of syrup") and tab.count(css(".feeder")) == 0
+  expect not tab.is_visible(message) and save(tab) == before
+  helpers.reload(tab)
+  tab.press("2")
+  expect tab.is_visible("3 jars of syrup") and tab.count(css(".feeder")) == 0
+
+  tab.press("f")
+  expect question(tab) == about_syrup
+  tab.click("Do it anyway")
+  expect tab.is_visible(message) and tab.count(css(".bramble .feeder")) == 1
+  expect size_and_meals(tab, :bramble) == (142, 800)
+  after = save(tab)
+  tab.press("f")
+  expect question(tab) is none and save(tab) == after
+
+  tab.press("1")
+  expect tab.is_visible("2 jars of syrup") and size_and_meals(tab, :alder) == (127, 150)
+  tab.press("f")
+  expect question(tab) is none and size_and_meals(tab, :alder) == (127, 635)
+}
+
+test "Feed asks at just five days of food" {
+  tab = open_after(nights(5), season: 101)
+  for key in ["2", "f"] { tab.press(key) }
+  expect size_and_meals(tab, :bramble) == (155, 775) and question(tab) == about_syrup
+}
+
+test "Feed doesn't ask at one meal less" {
+  tab = open_after(nights(7), season: 59)
+  tab.press("1")
+  expect size_and_meals(tab, :alder) == (158, 789)
+  tab.press("f")
+  expect question(tab) is none and size_and_meals(tab, :alder) == (158, 790)
+}
+
+test "with no syrup left, Feed is refused without a question" {
+  tab = open_after(Name.all.map(name => Move.tend(name, :feed)) + nights(1))
+  for key in ["2", "f"] { tab.press(key) }
+  expect question(tab) is none and tab.is_visible("No syrup left")
+}
+
+test "Enter and Escape are a no, after which she's at the same hive and is asked again" {
+  tab = open_on_day(1)
+  tab.click("Listen to Bramble")
+  before = (tab.screen(), save(tab))
+  for key in ["enter", "escape"] {
+    tab.press("f")
+    expect question(tab) == about_syrup
+    tab.press(key)
+    expect (tab.screen(), save(tab)) == before
+    tab.click("Feed")
+    expect question(tab) == about_syrup
+    tab.press(key)
+    expect (tab.screen(), save(tab)) == before
+  }
+}
+
+test "while a question is open, the apiary's keys do nothing" {
+  tab = open_on_day(1)
+  for key in ["2", "f"] { tab.press(key) }
+  before = (tab.screen(), save(tab))
+  for key in ["1", "2", "3", "k", "f", "a", "s", "l", "q", "e"] { tab.press(key) }
+  wait(1s)
+  expect question(tab) == about_syrup and (tab.screen(), save(tab)) == before
+}
