@@ -40,6 +40,12 @@ pub live is_looking_inside =
 
 pub fn random_seed() -> u32 { u32.wrap(Random.below(1_000_000)) }
 
+// A tab that was frozen may have missed what another has saved. Returns the diary as it now stands.
+pub fn catch_up() -> Diary {
+  @diary.read_again()
+  @diary.value
+}
+
 fn play(move: Move) { @diary.change(it => it.moves.push(move)) }
 
 // At night the day that's shown has been ended already, so the keeper can only listen.
@@ -110,9 +116,5 @@ pub fn start(chosen_seed: u32) {
   step_back()
   close_hive()
   dismiss_loss()
-
-  // A slot only saves a value that has changed, so trying an unplayed season again would leave the
-  // unread text in place, and the notice would come back.
-  if @diary.is_unreadable { @diary.set(Diary(chosen_seed +% 1)) }
-  @diary.set(Diary(chosen_seed))
+  @diary.change(it => it.start_over(chosen_seed))
 }

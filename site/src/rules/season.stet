@@ -250,6 +250,8 @@ pub type Diary {
   // The earliest saves name no rules.
   pub readonly rules: Rules = :first,
   pub moves: List<Move> = [],
+  // How many seasons came before it, which tells a second try at a season from the first.
+  restarts: Int = 0,
 }
 
 pub Diary is Json
@@ -258,6 +260,21 @@ pub fn Diary.new(seed: u32, take moves: List<Move> = []) -> Diary {
   claim result.rules == rulebook.newest
 
   Diary { seed, rules: rulebook.newest, moves }
+}
+
+pub fn Diary.start_over(edit self, seed: u32) {
+  claim @seed == seed and @rules == rulebook.newest and @moves.is_empty()
+
+  self = Diary { ..Diary(seed), restarts: @restarts + 1 }
+}
+
+// Whether this diary goes on from the earlier one, with no night between them.
+pub fn Diary.is_same_day_as(self, earlier: Diary) -> Bool {
+  known = earlier.moves.size
+  (@seed, @rules, @restarts) == (earlier.seed, earlier.rules, earlier.restarts)
+    and known <= @moves.size
+    and @moves[..known] == earlier.moves[..]
+    and not @moves[known..].has(:end_day)
 }
 
 pub fn Diary.replay(self) -> Season {

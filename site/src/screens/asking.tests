@@ -1,6 +1,6 @@
 // The questions that come before a jar or the queen is wasted.
 import json
-import test_tabs { BrowserTab, css, wait }
+import test_tabs { BrowserTab, css, open_tab, wait }
 
 import ../audio/speaker { Speaker }
 import ../helpers { FakeSpeaker, nights, open_after, open_on_day }
@@ -103,4 +103,74 @@ test "while a question is open, the apiary's keys do nothing" {
   for key in ["1", "2", "3", "k", "f", "a", "s", "l", "q", "e"] { tab.press(key) }
   wait(1s)
   expect question(tab) == about_syrup and (tab.screen(), save(tab)) == before
+}
+
+fn expect_an_idle_yes(tab: BrowserTab) {
+  before = save(tab)
+  tab.click("Do it anyway")
+  expect question(tab) is none and save(tab) == before and not tab.screen().contains("You set")
+}
+
+test "a yes does nothing once another tab has ended the day" {
+  (tab, other) = (open_on_day(1), open_tab("/"))
+  for key in ["2", "f"] { tab.press(key) }
+  helpers.end_day(other)
+  expect_an_idle_yes(tab)
+  expect tab.is_visible("Day 2 of 24") and tab.is_visible("3 jars of syrup")
+  tab.press("f")
+  expect question(tab) == about_syrup
+}
+
+// A second try has the same seed, and here the very same moves.
+test "a yes does nothing once another tab has started a season, even the same one" {
+  (tab, other) = (open_on_day(1), open_tab("/"))
+  for key in ["2", "f"] { tab.press(key) }
+  other.click("Season")
+  other.click(each("Start a new season", "Try this season again"))
+  for label in ["Start again", "Listen to Bramble"] { other.click(label) }
+  expect_an_idle_yes(tab)
+  expect tab.is_visible("3 jars of syrup")
+}
+
+test "a yes does nothing once another tab has fed that hive" {
+  (tab, other) = (open_on_day(1), open_tab("/"))
+  for key in ["2", "f"] { tab.press(key) }
+  for label in ["Listen to Bramble", "Feed", "Do it anyway"] { other.click(label) }
+  expect_an_idle_yes(tab)
+}
+
+test "a yes still counts after another tab's work on the same day" {
+  (tab, other) = (open_on_day(1), open_tab("/"))
+  for key in ["2", "f"] { tab.press(key) }
+  for key in ["1", "k", "f"] { other.press(key) }
+  tab.click("Do it anyway")
+  expect other.count(css(".bramble .feeder")) == 1 and other.count(css(".feeder")) == 2
+}
+
+// The last two are seasons begun by an older page, which doesn't count restarts.
+test "a yes goes by the save, even in a tab that wasn't told of its change" {
+  tab = open_on_day(1)
+  for key in ["2", "f"] { tab.press(key) }
+  listen = Move.tend(:bramble, :listen)
+  saved = each(Diary(5, moves: [listen, :end_day]), Diary(6, moves: [listen]), Diary(5))
+  tab.store(:local, "diary", json.encode(saved), is_heard: false)
+  expect_an_idle_yes(tab)
+}
+
+test "so does the question, where the tab still shows a hungry hive" {
+  tab = open_on_day(1)
+  tab.press("1")
+  tab.store(:local, "diary", json.encode(Diary(5, moves: nights(12))), is_heard: false)
+  tab.press("f")
+  expect question(tab) == "Alder won't take any syrup. Feed it anyway?"
+}
+
+test "a question loses none of a season that can't be saved" {
+  tab = open_on_day(1)
+  if each(true, false) { tab.store(:local, "diary", "not a diary") }
+  tab.set_storage_full(true)
+  helpers.end_day(tab)
+  for key in ["2", "f", "escape", "f"] { tab.press(key) }
+  tab.click("Do it anyway")
+  expect tab.is_visible("Day 2 of 24") and tab.count(css(".bramble .feeder")) == 1
 }

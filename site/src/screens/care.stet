@@ -4,7 +4,7 @@ import widgets/dialog
 import widgets/toasts
 
 import ../game
-import ../rules/season { Deed, Name, Refusal }
+import ../rules/season { Deed, Diary, Name, Refusal }
 import ../rules/waste { Warning }
 import ./vocabulary { price_of_a_look }
 
@@ -26,14 +26,15 @@ table question(warning: Warning) -> Str {
 }
 
 pub fn give(name: Name, deed: Deed) {
+  diary = game.catch_up()
   if not game.allows(name, deed) { return }
   match waste.warning(game.now, name, deed) {
-    some(warning) => ask_first(name, deed, warning)
+    some(warning) => ask_first(name, deed, warning, diary)
     none => hand_over(name, deed)
   }
 }
 
-action ask_first(name: Name, deed: Deed, warning: Warning) {
+action ask_first(name: Name, deed: Deed, warning: Warning, when_asked: Diary) {
   skip if running
 
   is_sure = await dialog.confirm(
@@ -42,7 +43,9 @@ action ask_first(name: Name, deed: Deed, warning: Warning) {
     decline: "Keep it",
     is_destructive: true,
   )
-  if is_sure { hand_over(name, deed) }
+
+  // Another tab may have ended the day meanwhile, or started a season.
+  if is_sure and game.catch_up().is_same_day_as(when_asked) { hand_over(name, deed) }
 }
 
 fn hand_over(name: Name, deed: Deed) {
