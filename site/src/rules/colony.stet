@@ -80,6 +80,12 @@ pub fn Colony.takes_syrup(self) -> Bool { @stores < days_of_syrup * @workers.siz
 pub fn Colony.is_hot(self) -> Bool { @temperature() > ideal_temperature }
 pub fn Colony.is_hot_when_shut(self) -> Bool { Colony { ..self, was_opened: false }.is_hot() }
 
+// A colony that has a queen, or one on the way, kills the spare.
+pub fn Colony.accepts_queen(self) -> Bool { @queen is :gone | :in_cells(:dead, _) }
+
+// Whether it has emergency cells, living or dead, that aren't yet due to toot.
+pub fn Colony.has_young_cells(self) -> Bool { @queen is :in_cells(_, age) and age < tooting_age }
+
 // A young queen doesn't outlive the workers who feed her.
 pub fn Colony.piping_queens(self) -> Size {
   if not @is_alive() { return 0 }

@@ -109,8 +109,7 @@ pub fn next_cell_age(morning: Colony, evening: Colony) -> CellAge {
 }
 
 fn next_queen(evening: Colony) -> Queen {
-  // A colony that has a queen, or one on the way, kills the spare.
-  if evening.has_cage and evening.queen is :gone | :in_cells(:dead, _) { return :laying }
+  if evening.has_cage and evening.accepts_queen() { return :laying }
 
   // Emergency cells age whether or not it's crowded, but a chill holds them back.
   :in_cells(cells, age) = evening.queen else return evening.queen

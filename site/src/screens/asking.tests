@@ -3,9 +3,11 @@ import json
 import test_tabs { BrowserTab, css, open_tab, wait }
 
 import ../audio/speaker { Speaker }
-import ../helpers { FakeSpeaker, nights, open_after, open_on_day }
+import ../helpers { FakeSpeaker, hum_of, nights, open_after, open_on_day, playing }
 import ../rules/colony { Colony }
+import ../rules/harvest
 import ../rules/season { Diary, Move, Name }
+import ../rules/sound { Sound }
 
 with test_tabs, Speaker = FakeSpeaker {}
 
@@ -103,6 +105,108 @@ test "while a question is open, the apiary's keys do nothing" {
   for key in ["1", "2", "3", "k", "f", "a", "s", "l", "q", "e"] { tab.press(key) }
   wait(1s)
   expect question(tab) == about_syrup and (tab.screen(), save(tab)) == before
+}
+
+test "Bramble gets the queen only after a yes, and then no hive asks about her" {
+  tab = open_on_day(1)
+  tab.press("2")
+  before = (tab.screen(), save(tab))
+  for answer in ["escape", "enter"] {
+    tab.press("q")
+    expect question(tab) == "Bramble would kill her. Give her anyway?"
+    expect tab.texts(css("dialog button")) == ["Keep her", "Do it anyway"]
+    for key in ["e", "f", "3", answer] { tab.press(key) }
+    wait(1s)
+    expect (tab.screen(), save(tab)) == before and tab.count(css(".cage")) == 0
+  }
+
+  tab.press("q")
+  tab.click("Do it anyway")
+  for hive in ["1", "2", "3"] {
+    for key in [hive, "q"] { tab.press(key) }
+    expect question(tab) is none and tab.is_disabled("Give the queen")
+  }
+
+  expect tab.count(css(".bramble .cage")) == 1 and tab.count(css(".cage")) == 1
+  var diary = json.decode<Diary>(save(tab))
+  diary.moves += nights(24)
+  expect harvest.jars(diary.replay()) == 12
+}
+
+test "Alder would kill her on its own queen's last day" {
+  tab = open_on_day(13)
+  for label in ["Listen to Alder", "Give the queen"] { tab.click(label) }
+  expect question(tab) == "Alder would kill her. Give her anyway?"
+}
+
+const cutting: List<Text> = ["Look inside", "Cut out the queen cells", "Close the hive"]
+
+test "Clover would kill her while it toots, and does unless its cells are then cut out" {
+  tab = open_on_day(7)
+  for label in ["Listen to Clover", "Give the queen"] { tab.click(label) }
+  expect question(tab) == "Clover would kill her. Give her anyway?"
+  tab.click("Do it anyway")
+  cuts = each(true, false)
+  if cuts {
+    for label in cutting { tab.click(label) }
+  }
+
+  helpers.end_day(tab)
+  bees = saved_bees(tab, :clover)
+  expect bees.has_queen() == cuts and playing() == [hum_of(bees)]
+  expect cuts or Sound.of(bees).voices(:searching) > 0 and Sound.of(bees).voices(:piping) > 0
+}
+
+test "with its cells cut out first, Clover is given her at once" {
+  tab = open_on_day(7)
+  tab.click("Listen to Clover")
+  for label in cutting { tab.click(label) }
+  tab.click("Give the queen")
+  expect question(tab) is none
+  helpers.end_day(tab)
+  expect saved_bees(tab, :clover).has_queen()
+}
+
+test "Alder is fed at once on day 17, and given the queen at once on day 20" {
+  tab = open_on_day(17)
+  for key in ["1", "f"] { tab.press(key) }
+  expect question(tab) is none and tab.count(css(".alder .feeder")) == 1
+  for _ in 17..20 { helpers.end_day(tab) }
+  heard = Sound.of(saved_bees(tab, :alder))
+  expect heard.voices(:searching) > 0 and heard.voices(:rearing) == 0
+  tab.press("q")
+  expect question(tab) is none and tab.is_visible("You set the queen's cage at Alder's door.")
+  helpers.end_day(tab)
+  expect saved_bees(tab, :alder).has_queen() and saved_bees(tab, :alder).workers.size == 62
+}
+
+// Clover's cells are living, and Alder's dead.
+test "the question doesn't tell living cells from dead, until she has looked inside" {
+  (day, name, once_seen) =
+    each((3, "Clover", some("Clover would kill her. Give her anyway?")), (14, "Alder", none))
+  tab = open_on_day(day)
+  for label in ["Listen to {name}", "Give the queen"] { tab.click(label) }
+  expect tab.texts(css("dialog"))
+    == ["{name} might kill her. Give her anyway? Keep her Do it anyway"]
+  for label in ["Keep her", "Look inside", "Close the hive", "Give the queen"] { tab.click(label) }
+  expect question(tab) == once_seen
+}
+
+test "a save that holds a wasted jar and a wasted queen opens with no question, and they're gone" {
+  tab = helpers.open_save(
+    `{"seed":5,"rules":"third","moves":[{"tend":["bramble","feed"]},{"tend":["bramble","give_queen"]}]}`
+  )
+  tab.press("1")
+  expect question(tab) is none and tab.is_visible("2 jars of syrup")
+  expect tab.is_visible("No spare queen left")
+}
+
+test "in an older season, Q asks nothing and does nothing" {
+  tab = open_on_first_day(each("first", "second"))
+  tab.press("2")
+  before = (tab.screen(), save(tab))
+  tab.press("q")
+  expect (tab.screen(), save(tab)) == before
 }
 
 fn expect_an_idle_yes(tab: BrowserTab) {

@@ -23,6 +23,8 @@ table excuse(refusal: Refusal) -> Str {
 
 table question(warning: Warning) -> Str {
   :takes_no_syrup => "won't take any syrup. Feed it anyway?"
+  :would_kill_her => "would kill her. Give her anyway?"
+  :might_kill_her => "might kill her. Give her anyway?"
 }
 
 pub fn give(name: Name, deed: Deed) {
@@ -40,7 +42,7 @@ action ask_first(name: Name, deed: Deed, warning: Warning, when_asked: Diary) {
   is_sure = await dialog.confirm(
     "{name.label} {question(warning)}",
     accept: "Do it anyway",
-    decline: "Keep it",
+    decline: if deed == :give_queen { "Keep her" } else { "Keep it" },
     is_destructive: true,
   )
 

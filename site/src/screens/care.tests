@@ -111,7 +111,7 @@ fn is_playing(layer: sound.Layer) -> Bool {
 
 test "Alder moans on the day that it's given the queen, and not after a reload and the night" {
   tab = open_on_day(14)
-  for label in ["Listen to Alder", "Give the queen"] { tab.click(label) }
+  for label in ["Listen to Alder", "Give the queen", "Do it anyway"] { tab.click(label) }
   expect is_playing(:searching) and is_playing(:rearing) and not is_playing(:warming)
   expect tab.count(css(".alder .cage")) == 1 and tab.count(css(".cage, .comb")) == 1
   helpers.reload(tab)
@@ -134,7 +134,7 @@ test "the queen's button and its message are the same whatever is inside" {
   tab = open_on_day(day)
   tab.click("Listen to {name}")
   expect tab.attribute("Give the queen", "aria-description") == "Your one spare queen"
-  tab.click("Give the queen")
+  for label in ["Give the queen", "Do it anyway"] { tab.click(label) }
   expect tab.is_visible("You set the queen's cage at {name}'s door.")
   expect tab.attribute("Give the queen", "aria-description") == "Done for today"
 }
@@ -144,6 +144,7 @@ test "two tabs share the one spare queen" {
   first.press("1")
   second.press("2")
   for tab in [first, second] { tab.press("q") }
+  for tab in [first, second] { tab.click("Do it anyway") }
   expect second.count(css(".cage")) == 1 and second.count(css(".alder .cage")) == 1
 }
 
