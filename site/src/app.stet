@@ -8,6 +8,8 @@ import widgets/tooltips
 import ./audio/speaker { Speaker, WebSpeaker }
 import ./game
 import ./preferences
+import ./rules/season
+import ./rules/waste
 import ./screens/apiary { Apiary }
 import ./screens/care
 import ./screens/ear_test { EarTest }
@@ -41,6 +43,19 @@ claim never uses game.play except [game.tend, game.end_day]
 // A deed is only saved if it has been allowed at that hive, so the night can't slip one in.
 claim before game.play(move) {
   move == :end_day or any game.allows(name, deed) returned true { move == :tend(name, deed) }
+}
+
+// A jar or the queen is only spent if there was nothing to warn of, or after a yes on the same day.
+claim before game.play(move) {
+  if move is :tend(name, deed) and deed is :feed | :give_queen {
+    waste.warning(_, name, deed) returned none
+      or (dialog.confirm returned true and season.Diary.is_same_day_as returned true)
+  }
+}
+
+// A question, or a no, hands over no deed of any kind.
+claim before care.hand_over(name, deed) {
+  waste.warning(_, name, deed) returned none or dialog.confirm returned true
 }
 
 claim never uses Storage.set except [

@@ -31,7 +31,7 @@ pub fn cells_keep_their_secret(
 }
 
 // The two differ at most in whether their cells are alive, and those are too young to toot.
-spec fn are_twins(one: Colony, other: Colony) -> Bool {
+pub spec fn are_twins(one: Colony, other: Colony) -> Bool {
   identical(one, Colony { ..other, queen: one.queen }) and match (one.queen, other.queen) {
     (:in_cells(_, age), :in_cells(_, other_age)) => age == other_age and age < 5
     (queen, other_queen) => queen == other_queen

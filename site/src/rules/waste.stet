@@ -1,10 +1,21 @@
 // When the keeper is asked before a deed, since it may throw away something that she's short of.
+import ./night
 import ./season { Deed, Name, Season }
+import ./weather { Weather }
 
 pub type Warning = takes_no_syrup | would_kill_her | might_kill_her
 
 // What she's told before that deed, or none if it's done at once.
 pub fn warning(now: Season, name: Name, deed: Deed) -> Warning? {
+  spec asked_about = now.hive(name).bees
+  spec is_secret = asked_about.queen is :in_cells(_, age) and age < 5 and not has_looked(now, name)
+  spec kills = asked_about.queen is :laying | :in_cells(:living, _)
+
+  claim (result == :takes_no_syrup)
+    == (deed == :feed and asked_about.stores >= 5 * asked_about.workers.size)
+  claim (result == :might_kill_her) == (deed == :give_queen and is_secret)
+  claim (result == :would_kill_her) == (deed == :give_queen and kills and not is_secret)
+
   bees = now.hive(name).bees
   match deed {
     :feed if not bees.takes_syrup() => :takes_no_syrup
@@ -26,4 +37,43 @@ fn has_seen_cells(now: Season, name: Name) -> Bool {
   }
 
   hive.bees.was_opened
+}
+
+// She has had the roof off today, or on a day when the hive had emergency cells.
+spec fn has_looked(now: Season, name: Name) -> Bool {
+  now.hive(name).bees.was_opened or any day, recording in now.hive(name).recordings {
+    recording.morning.queen is :in_cells(_, _) and now.visit(day, name).deeds.has(:open)
+  }
+}
+
+// The rest proves what the warnings are for, and the page never calls it.
+pub fn an_unasked_jar_is_eaten(now: Season, name: Name) -> ProofOnly<Bool> {
+  require now.refusal(name, :feed) is none and warning(now, name, :feed) is none
+  claim result
+
+  var fed = copy now
+  fed.play(:tend(name, :feed))
+  proof_only(fed.hive(name).bees.stores > now.hive(name).bees.stores)
+}
+
+// The colony had no queen coming, and it wakes with one, unless it dies in the night.
+pub fn an_unasked_queen_is_accepted(now: Season, name: Name, tomorrow: Weather) -> ProofOnly<Bool> {
+  require now.refusal(name, :give_queen) is none and warning(now, name, :give_queen) is none
+  claim result
+
+  var given = copy now
+  given.play(:tend(name, :give_queen))
+  var bees = copy given.hive(name).bees
+  _ = night.pass(edit bees, given.hive(name).this_morning, tomorrow, now.rules)
+  proof_only(
+    now.hive(name).bees.queen is not :laying | :in_cells(:living, _)
+      and (bees.queen == :laying or not bees.is_alive())
+  )
+}
+
+// Until toots are due, no warning tells living cells from dead to a keeper who hasn't looked.
+pub proof fn warnings_keep_the_secret(one: Season, other: Season, name: Name, deed: Deed) {
+  require night.are_twins(one.hive(name).bees, other.hive(name).bees)
+  require not has_looked(one, name) and not has_looked(other, name)
+  claim warning(one, name, deed) == warning(other, name, deed)
 }

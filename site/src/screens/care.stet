@@ -28,6 +28,9 @@ table question(warning: Warning) -> Str {
 }
 
 pub fn give(name: Name, deed: Deed) {
+  // A question, or a no, saves nothing. app.stet says when a deed may be handed over.
+  claim never uses Storage.set except [hand_over]
+
   diary = game.catch_up()
   if not game.allows(name, deed) { return }
   match waste.warning(game.now, name, deed) {
