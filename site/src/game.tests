@@ -148,6 +148,7 @@ test "once the day has been ended, no control adds to it, and they all work agai
   player.make(:go_to(:bramble, way))
   player.make(:end_day(way))
   for control in Control.all { player.press(way, control.label, control.shortcut) }
+  expect not player.tab.is_visible("Do it anyway")
   player.press(way, "Look inside", "l")
   wait(1s)
   expect saved_season(player.tab) == Diary(helpers.seed, moves: player.asked).replay()

@@ -89,6 +89,7 @@ test "a roar lasts its full time, whatever the keeper does while she stays at th
   wait(1s)
   control = each("1", "k", "f", "a", "s", "l", "q", "Captions", "Ears only", "Apiary")
   if control.size == 1 { tab.press(control) } else { tab.click(control) }
+  helpers.insist(tab)
   wait(3200ms)
   expect roars() == 1
   wait(300ms)

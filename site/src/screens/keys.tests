@@ -47,11 +47,13 @@ test "any key that's held counts once, even when a new day dawns under it" {
   (tab, other) = (open_on_day(9), open_tab("/"))
   tab.press("2")
   tab.key_down(held)
+  helpers.insist(tab)
   wait(1s)
   for label in ["Listen to Clover", "Shade"] { other.click(label) }
   end_day(other)
   before = tab.stored(:local, "diary")
   tab.key_repeat(held)
+  helpers.insist(tab)
   wait(1s)
   expect tab.stored(:local, "diary") == before
 }
