@@ -49,3 +49,51 @@ didn't run them on the last. README.md now says that these parts are only tested
 - The code that saves a move writes a feed in place of a move of the parasol.
 - The night of a loss makes a hive hotter if its cells are dead, which would give them away.
 - A feed adds just one meal.
+
+## 2027-01-08, at 9861ea5
+
+**No bug found.** The review above went into the questions, so this one looked elsewhere.
+
+### What I tried
+
+All but the last were in the built page, in Chromium.
+
+- **The sound, on every screen.** Three seasons of random clicks, about 3,800 in all, with the real speaker
+  watched. A hum played just when a disc was turning, and a roar just while it was being counted. The 85
+  mornings that were heard live matched their recordings, and no sealed truth showed. A hidden tab is silent.
+- **Old saves.** I built three earlier pages (29e262a, 366b4c0 and 50215cd), and gave each 60 random saves.
+  Today's page gave the same harvest, figure for bees left alone and table for all 180.
+- **The other controls.** Enter and Space held on "End the day", and double clicks and taps where one button
+  takes another's place. Keys at an open hive, with Caps Lock, Ctrl, Alt or Meta, and on other layouts.
+- **The other screens.** Forty rounds of the ear test, "Play day by day", sorting the harvest, widths from 320
+  to 1366 pixels, and light and high-contrast themes. Also broken preferences, and a save of 3,000 moves.
+- **The advice,** in 9,000 simulated seasons under nine kinds of keeper. A box given at ticking with no toots
+  or moan always ended the swarm cells, and no bee starved without whimpers that morning.
+
+Nothing was tried by ear, with a screen reader, or outside Chromium.
+
+### For the owner to decide
+
+The six questions above are still open. These are new, and each was seen in the page. Seasons are under the
+newest rules, with nothing done but what's said.
+
+1. **Should cutting out living emergency cells ask first, or move?** On a phone of 390 by 844, scrolled to the
+   bottom, "Cut out the queen cells" opens right under the top of "Look inside". A quick double tap is
+   dropped, but a second tap 0.6 seconds later cuts them. In season 5 on day 3, that dooms Clover unless it
+   gets the spare, and the harvest is 3 jars, against 12 left alone. The ticket says that no other deed asks.
+2. **Should the field guide say "leave them be" at toots with a moan?** In season 6 on day 20, Bramble has
+   "clear toots, faint whimpers, clear ticking, faint moan". Left alone, it starves that night, and if fed it
+   has a queen next morning. Its whimpers are faint only because it's small, though a knock does take five
+   seconds. With no keeper, a tooting, queenless colony died that night in 63 of 1,000 seasons.
+3. **May the first loss give away the second's cells?** README.md says that until toots are due, nothing but a
+   look or the spare queen tells living cells from dead. But the field guide says that just one loss has dead
+   cells, so in season 5, Clover's toots on day 7 tell that Alder's will be dead on day 14. An earlier ticket
+   asked for both. It bears on README.md's open question: on day 14, "Alder might kill her" guards a secret
+   that the player can already know.
+4. **Is it a listen if another tab ended the day?** In season 5 on day 9, listen to Bramble, and end the day in
+   another tab. The first tab plays Bramble's day 10. End that day there, and its recording says "You didn't
+   visit."
+5. **May a knock clip at full volume?** In season 5 on day 10, a knock at Bramble with the volume at 100 peaks
+   at 1.2 times full scale, and 113 samples go over. None did at the usual 85, at the six hives and days tried.
+6. **Do these two flaws in the look matter?** At 390 pixels wide, a deed's message covers Volume and Season
+   for its three seconds. In a high-contrast theme, the timeline's bars and the roll call's color key vanish.
