@@ -45,9 +45,10 @@ claim before game.play(move) {
   move == :end_day or any game.allows(name, deed) returned true { move == :tend(name, deed) }
 }
 
-// A jar or the queen is only spent if there was nothing to warn of, or after a yes on the same day.
+// A jar, the queen or a hive's cells only go if there was nothing to warn of, or after a yes on the
+// same day.
 claim before game.play(move) {
-  if move is :tend(name, deed) and deed is :feed | :give_queen {
+  if move is :tend(name, deed) and deed is :feed | :give_queen | :cut_cells {
     waste.warning(_, name, deed) returned none
       or (dialog.confirm returned true and season.Diary.is_same_day_as returned true)
   }

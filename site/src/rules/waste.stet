@@ -71,6 +71,21 @@ pub fn an_unasked_queen_is_accepted(now: Season, name: Name, tomorrow: Weather) 
   )
 }
 
+// Whatever is done with no question, at whichever hive, every colony keeps its living cells.
+pub fn an_unasked_deed_spares_living_cells(now: Season, name: Name, deed: Deed) -> ProofOnly<Bool> {
+  require warning(now, name, deed) is none
+  claim result
+
+  var done = copy now
+  done.play(:tend(name, deed))
+  proof_only(
+    Name.all.all(kept => {
+      before = now.hive(kept).bees.queen
+      before is not :in_cells(:living, _) or done.hive(kept).bees.queen == before
+    })
+  )
+}
+
 // Until toots are due, no warning tells living cells from dead to a keeper who hasn't looked.
 pub proof fn warnings_keep_the_secret(one: Season, other: Season, name: Name, deed: Deed) {
   require night.are_twins(one.hive(name).bees, other.hive(name).bees)
