@@ -38,6 +38,13 @@ var looking_on: Int? = none
 pub live is_looking_inside =
   @looking_on == @now.day and @keeper_at is some(name) and @now.hive(name).bees.was_opened
 
+// Once another tab has shut the hive it stays shut here, or it could reopen on top of a question.
+task forget_look {
+  run while @looking_on is not none and not @is_looking_inside
+
+  close_hive()
+}
+
 pub fn random_seed() -> u32 { u32.wrap(Random.below(1_000_000)) }
 
 // A tab that was frozen may have missed what another has saved. Returns the diary as it now stands.

@@ -63,6 +63,7 @@ fn Player.make(edit self, gesture: Gesture) {
       @ask(:open)
       if cuts and @tab.is_visible("Cut out the queen cells") {
         @tab.click("Cut out the queen cells")
+        helpers.insist(@tab)
         @ask(:cut_cells)
       }
 

@@ -1,6 +1,6 @@
 // Steps that the page tests share.
 import json
-import test_tabs { BrowserTab, open_blank_tab, wait }
+import test_tabs { BrowserTab, css, open_blank_tab, wait }
 
 import ./audio/score
 import ./audio/speaker { Clip, Speaker }
@@ -45,6 +45,9 @@ pub fn end_day(tab: BrowserTab) {
   tab.click("End the day")
   wait(1s)
 }
+
+pub fn question(tab: BrowserTab) -> Text? { tab.texts(css("dialog.confirm h2")).first() }
+pub fn save(tab: BrowserTab) -> Text { tab.stored(:local, "diary") else "" }
 
 // Says yes, if the page is asking whether to waste something.
 pub fn insist(tab: BrowserTab) {

@@ -3,7 +3,7 @@ import ./night
 import ./season { Deed, Name, Season }
 import ./weather { Weather }
 
-pub type Warning = takes_no_syrup | would_kill_her | might_kill_her
+pub type Warning = takes_no_syrup | would_kill_her | might_kill_her | holds_next_queen
 
 // What she's told before that deed, or none if it's done at once.
 pub fn warning(now: Season, name: Name, deed: Deed) -> Warning? {
@@ -15,6 +15,10 @@ pub fn warning(now: Season, name: Name, deed: Deed) -> Warning? {
     == (deed == :feed and asked_about.stores >= 5 * asked_about.workers.size)
   claim (result == :might_kill_her) == (deed == :give_queen and is_secret)
   claim (result == :would_kill_her) == (deed == :give_queen and kills and not is_secret)
+  claim (result == :holds_next_queen)
+    == (deed == :cut_cells
+      and asked_about.was_opened
+      and asked_about.queen is :in_cells(:living, _))
 
   bees = now.hive(name).bees
   match deed {
@@ -23,6 +27,9 @@ pub fn warning(now: Season, name: Name, deed: Deed) -> Warning? {
     // Living cells and dead get the same question, or it would tell them apart without a look.
     :give_queen if bees.has_young_cells() and not has_seen_cells(now, name) => :might_kill_her
     :give_queen if not bees.accepts_queen() => :would_kill_her
+
+    // A shut hive's cells can't be cut, and a warning there would give them away.
+    :cut_cells if bees.was_opened and bees.queen is :in_cells(:living, _) => :holds_next_queen
     else => none
   }
 }

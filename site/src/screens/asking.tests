@@ -3,7 +3,7 @@ import json
 import test_tabs { BrowserTab, css, open_tab, wait }
 
 import ../audio/speaker { Speaker }
-import ../helpers { FakeSpeaker, hum_of, nights, open_after, open_on_day, playing }
+import ../helpers { FakeSpeaker, hum_of, nights, open_after, open_on_day, playing, question, save }
 import ../rules/colony { Colony }
 import ../rules/harvest
 import ../rules/season { Diary, Move, Name }
@@ -12,9 +12,6 @@ import ../rules/sound { Sound }
 with test_tabs, Speaker = FakeSpeaker {}
 
 const about_syrup = "Bramble won't take any syrup. Feed it anyway?"
-
-fn question(tab: BrowserTab) -> Text? { tab.texts(css("dialog.confirm h2")).first() }
-fn save(tab: BrowserTab) -> Text { tab.stored(:local, "diary") else "" }
 
 fn saved_bees(tab: BrowserTab, name: Name) -> Colony {
   json.decode<Diary>(save(tab)).replay().hive(name).bees
@@ -139,7 +136,12 @@ test "Alder would kill her on its own queen's last day" {
   expect question(tab) == "Alder would kill her. Give her anyway?"
 }
 
-const cutting: List<Text> = ["Look inside", "Cut out the queen cells", "Close the hive"]
+const cutting: List<Text> = [
+  "Look inside",
+  "Cut out the queen cells",
+  "Do it anyway",
+  "Close the hive",
+]
 
 test "Clover would kill her while it toots, and does unless its cells are then cut out" {
   tab = open_on_day(7)

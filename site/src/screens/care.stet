@@ -21,10 +21,12 @@ table excuse(refusal: Refusal) -> Str {
   :no_spare_queen => "No spare queen left"
 }
 
-table question(warning: Warning) -> Str {
-  :takes_no_syrup => "won't take any syrup. Feed it anyway?"
-  :would_kill_her => "would kill her. Give her anyway?"
-  :might_kill_her => "might kill her. Give her anyway?"
+// The question, and the label of its no.
+table wording(warning: Warning, hive: Str) -> (Text, Text) {
+  :takes_no_syrup   | _ => ("{hive} won't take any syrup. Feed it anyway?", "Keep it")
+  :would_kill_her   | _ => ("{hive} would kill her. Give her anyway?", "Keep her")
+  :might_kill_her   | _ => ("{hive} might kill her. Give her anyway?", "Keep her")
+  :holds_next_queen | _ => ("{hive}'s next queen is in these cells. Cut them out anyway?", "Keep them")
 }
 
 pub fn give(name: Name, deed: Deed) {
@@ -42,12 +44,9 @@ pub fn give(name: Name, deed: Deed) {
 action ask_first(name: Name, deed: Deed, warning: Warning, when_asked: Diary) {
   skip if running
 
-  is_sure = await dialog.confirm(
-    "{name.label} {question(warning)}",
-    accept: "Do it anyway",
-    decline: if deed == :give_queen { "Keep her" } else { "Keep it" },
-    is_destructive: true,
-  )
+  (question, no) = wording(warning, name.label)
+  is_sure =
+    await dialog.confirm(question, accept: "Do it anyway", decline: no, is_destructive: true)
 
   // Another tab may have ended the day meanwhile, or started a season.
   if is_sure and game.catch_up().is_same_day_as(when_asked) { hand_over(name, deed) }

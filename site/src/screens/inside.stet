@@ -7,6 +7,7 @@ import ../pictures/comb { Comb }
 import ../rules/colony { Colony, Queen }
 import ../rules/rulebook { Rules }
 import ../rules/season { Name }
+import ./care
 import ./truth { RollCall, Tally, Vitals }
 import ./vocabulary { price_of_a_look }
 
@@ -56,7 +57,7 @@ pub view Inside(name: Name) {
 }
 
 view CutButton(name: Name, is_advised: Bool) {
-  <button class.primary={is_advised} on.click={_ = game.tend(name, :cut_cells)}>
+  <button class.primary={is_advised} on.click={care.give(name, :cut_cells)}>
     <Icon name={icons.scissors}/>"Cut out the queen cells"
   </button>
 }

@@ -132,7 +132,7 @@ test "the keeper is warned off living emergency cells, and isn't promised new on
   expect tab.has_text(role(:dialog), "costs a day's foraging and holds its cells back a day.")
   expect tab.has_text(role(:dialog), "Cutting them out can doom the colony.")
   expect tab.count(css(".inside .primary")) == 0
-  tab.click("Cut out the queen cells")
+  for label in ["Cut out the queen cells", "Do it anyway"] { tab.click(label) }
   expect succession(tab) == ("No queen, and no queen cells.", [0, 0, 0, 0])
   expect tab.is_visible("It will build no more cells. Only a spare queen can save it.")
 }
