@@ -22,9 +22,16 @@ import ./screens/season_menu { SeasonMenu }
 
 with Speaker = WebSpeaker {}
 
-// A season is never thrown away or cut short without asking.
-claim before game.start(_) { dialog.confirm returned true }
-claim before game.skip_to_harvest() { dialog.confirm returned true }
+// She said yes, and the save has been read again, and is still of the season that she was shown.
+spec fn is_yes_for_this_season() -> Bool {
+  dialog.confirm returned true and any game.shown() returned asked_about {
+    any game.catch_up() returned saved { saved.is_same_season_as(asked_about) }
+  }
+}
+
+// A season is never thrown away or cut short without a yes that was about it.
+claim before game.start(_) { is_yes_for_this_season() }
+claim before game.skip_to_harvest() { is_yes_for_this_season() }
 
 // Listening never changes a hive. Only the controls that are there to change one can do so.
 claim never uses game.tend except [game.hear, care.CareButtons, inside.CutButton, keys.make_change]

@@ -47,6 +47,9 @@ task forget_look {
 
 pub fn random_seed() -> u32 { u32.wrap(Random.below(1_000_000)) }
 
+// The diary of the season that's on the screen.
+pub fn shown() -> Diary { @diary.value }
+
 // A tab that was frozen may have missed what another has saved. Returns the diary as it now stands.
 pub fn catch_up() -> Diary {
   @diary.read_again()

@@ -12,6 +12,7 @@ import ./weather { Weather, season_days }
 
 part listening
 part looking
+part restarting
 
 pub const jars_of_syrup = 3
 pub const spare_boxes = 4
@@ -268,13 +269,17 @@ pub fn Diary.start_over(edit self, seed: u32) {
   self = Diary { ..Diary(seed), restarts: @restarts + 1 }
 }
 
-// Whether this diary goes on from the earlier one, with no night between them.
-pub fn Diary.is_same_day_as(self, earlier: Diary) -> Bool {
+// Whether this diary goes on from the earlier one.
+pub fn Diary.is_same_season_as(self, earlier: Diary) -> Bool {
   known = earlier.moves.size
   (@seed, @rules, @restarts) == (earlier.seed, earlier.rules, earlier.restarts)
     and known <= @moves.size
     and @moves[..known] == earlier.moves[..]
-    and not @moves[known..].has(:end_day)
+}
+
+// The same, with no night between them.
+pub fn Diary.is_same_day_as(self, earlier: Diary) -> Bool {
+  @is_same_season_as(earlier) and not @moves[earlier.moves.size..].has(:end_day)
 }
 
 pub fn Diary.replay(self) -> Season {
