@@ -1,8 +1,10 @@
 // A yes to skipping or starting again, when another tab has been at the season meanwhile.
+import json
 import test_tabs { BrowserTab, open_tab }
 
 import ../audio/speaker { Speaker }
-import ../helpers { FakeSpeaker, end_day, open_on_day, question, save }
+import ../helpers { FakeSpeaker, end_day, nights, open_on_day, question, save }
+import ../rules/season { Diary }
 
 with test_tabs, Speaker = FakeSpeaker {}
 
@@ -30,4 +32,46 @@ test "a yes just closes its question once another tab has started a season, even
   tab.click(choice.yes)
   expect question(tab) is none and save(tab) == before
   expect tab.is_visible("Day 2 of 24") and other.is_visible("Day 2 of 24")
+}
+
+// The tab still shows the old season, so that's the one that she takes the question to be about.
+test "so it does in a tab that wasn't told, whether the start came before the question or after" {
+  set_time_limit(120s)
+  (choice, seed, is_asked_first) = (each(Choice.all), each<u32>(5, 6), each(true, false))
+  tab = open_on_day(choice.day)
+  var started = json.decode<Diary>(save(tab))
+  started.start_over(seed)
+
+  // A second try has then made the very same moves.
+  started.moves = nights(choice.day - 1)
+  if is_asked_first { ask(tab, choice) }
+  tab.store(:local, "diary", json.encode(started), is_heard: false)
+  if not is_asked_first { ask(tab, choice) }
+  tab.click(choice.yes)
+  expect question(tab) is none and save(tab) == json.encode(started)
+}
+
+test "a yes still counts if another tab has only played on, whether or not this one was told" {
+  set_time_limit(120s)
+  choice = each(Choice.skip, Choice.try_again)
+  tab = open_on_day(20)
+  ask(tab, choice)
+  played_on = Diary(helpers.seed, moves: nights(20))
+  tab.store(:local, "diary", json.encode(played_on), is_heard: each(true, false))
+  tab.click(choice.yes)
+  saved = json.decode<Diary>(save(tab))
+  expect saved.seed == helpers.seed and saved.moves == nights(if choice == :skip { 24 } else { 0 })
+  expect tab.is_visible(if choice == :skip { "12 jars of honey" } else { "Day 1 of 24" })
+}
+
+test "a yes counts in a season that can't be saved" {
+  set_time_limit(120s)
+  tab = open_on_day(20)
+  tab.set_storage_full(true)
+  end_day(tab)
+  for (choice, shown) in [(Choice.skip, "12 jars of honey"), (Choice.try_again, "Day 1 of 24")] {
+    ask(tab, choice)
+    tab.click(choice.yes)
+    expect tab.is_visible(shown)
+  }
 }
