@@ -1,7 +1,9 @@
+import json
 import test_tabs { css, open_tab }
 
 import ../audio/speaker { Speaker }
-import ../helpers { FakeSpeaker, playing }
+import ../helpers { FakeSpeaker, nights, open_after, playing }
+import ../rules/season { Diary }
 
 with test_tabs, Speaker = FakeSpeaker {}
 
@@ -52,4 +54,29 @@ test "no advice takes a growl, ticking or toots for a swarm without ruling out a
   tab.click("Field guide")
   advice += tab.texts(css(".entry.idling small, .entry.rearing small, .entry.piping small"))
   expect advice.size == 6 and advice.all(line => line.contains("no moan"))
+}
+
+test "at toots, a moan and faint whimpers, the guide has her feed Bramble and leave its cells" {
+  tab = open_after(nights(19), season: 6)
+  for label in ["Listen to Bramble", "Captions", "Knock once"] { tab.click(label) }
+  test_tabs.wait(6s)
+  expect tab.is_visible("clear toots, faint whimpers, clear ticking, faint moan")
+  expect tab.is_visible("The roar settles in 5.0 seconds.")
+
+  tab.click("Field guide")
+  (toots, whimpers) = (css(".entry.piping"), css(".entry.begging"))
+  expect tab.has_text(toots, "With a moan, a new queen is coming, so leave the cells alone.")
+  expect tab.has_text(toots, "A colony that whimpers still needs feeding.")
+  expect tab.has_text(whimpers, "Feed them, whatever else you hear.")
+  expect tab.has_text(
+    whimpers,
+    "A small colony's whimpers can be faint with no food left, but a knock tells.",
+  )
+
+  for label in ["Apiary", "Feed"] { tab.click(label) }
+  helpers.end_day(tab)
+  bramble = json.decode<Diary>(helpers.save(tab)).replay().hive(:bramble)
+  expect bramble.recordings[19].morning.workers.size == 36
+    and bramble.recordings[19].morning.stores == 0
+  expect bramble.bees.workers.size == 36 and bramble.bees.has_queen()
 }
