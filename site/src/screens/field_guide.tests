@@ -80,3 +80,23 @@ test "at toots, a moan and faint whimpers, the guide has her feed Bramble and le
     and bramble.recordings[19].morning.stores == 0
   expect bramble.bees.workers.size == 36 and bramble.bees.has_queen()
 }
+
+// Hunger can come with any other sound, so no sound means that there's nothing to do.
+test "any advice to wait, or to leave something, says that whimpers still need feeding" {
+  tab = open_tab("/")
+  var advice = tab.texts(css(".invitation p, .invitation dd"))
+  tab.click("Listen to Alder")
+  for label in tab.texts(css(".deed b")) { advice.push(tab.attribute(label, "data-tip") else "") }
+  tab.click("Field guide")
+  advice += tab.texts(css(".entry small, .guide p, .guide li"))
+
+  lulling = advice.filter(line => lulls.any(word => line.lower_ascii().contains(word)))
+  expect lulling.size >= 3
+  expect lulling.filter(line => not line.contains("A colony that whimpers still needs feeding."))
+    == []
+  expect advice.all(
+    line => not ["them be", "it be", "them alone", "it alone"].any(words => line.contains(words))
+  )
+}
+
+const lulls: List<Text> = ["leave", "wait", "pass", "alone", "nothing to do"]
