@@ -11,11 +11,14 @@ import ./vocabulary { words }
 
 data Entry { key layer: Layer, example: Example, meaning: Text }
 
+// Hunger can come with any other sound, so this ends any advice to wait.
+const still_feed = "A colony that whimpers still needs feeding."
+
 const entries: List<Entry> = [
   Entry {
     layer: :begging,
     example: :hungry,
-    meaning: "Hunger. They have under two days of food, and it's louder as that runs out. Feed them.",
+    meaning: "Hunger. They have under two days of food, and it's louder as that runs out. Feed them, whatever else you hear. A small colony's whimpers can be faint with no food left, but a knock tells.",
   },
   Entry {
     layer: :fanning,
@@ -25,7 +28,7 @@ const entries: List<Entry> = [
   Entry {
     layer: :warming,
     example: :chilled,
-    meaning: "Cold, from the weather or a lifted roof. Leave them be, and it will pass.",
+    meaning: "Cold, from the weather or a lifted roof. The cold will pass by itself. {still_feed}",
   },
   Entry {
     layer: :idling,
@@ -40,7 +43,7 @@ const entries: List<Entry> = [
   Entry {
     layer: :piping,
     example: :swarming,
-    meaning: "With no moan, they swarm tonight or tomorrow, unless you look inside and cut out the cells. With a moan, a new queen is coming, so leave them be.",
+    meaning: "With no moan, they swarm tonight or tomorrow, unless you look inside and cut out the cells. With a moan, a new queen is coming, so leave the cells alone. {still_feed}",
   },
   Entry {
     layer: :nursing,
@@ -120,7 +123,7 @@ view Choices() {
       </li>
       <li>
         <b>"Wait for toots."</b>" Living cells toot on the moan's fifth and sixth days, or a day "
-        "later for each look, and then leave a queen. Dead ones never do."
+        "later for each look, and then leave a queen. Dead ones never do. {still_feed}"
       </li>
       <li>
         <b>"Gamble your one spare queen."</b>" A colony with no queen and no living cells accepts "
