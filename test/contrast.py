@@ -6,6 +6,7 @@ The page tests can neither turn those on nor read a screen's colors.
 import json
 import os
 import pathlib
+import re
 import signal
 import sys
 
@@ -15,6 +16,7 @@ import chromium
 HERE = pathlib.Path(__file__).parent
 SCRIPTS = ";".join((HERE / name).read_text() for name in ["tape.js", "camera.js"])
 HIGH_CONTRAST = ["light", "dark"]
+WINDOW = {"x": 0, "y": 0, "width": 1280, "height": 1200}
 
 
 def nights(count):
@@ -35,12 +37,11 @@ def set_theme(tab, theme):
         "prefers-color-scheme": "light" if theme == "light" else "dark",
     }
     tab.call("Emulation.setEmulatedMedia", features=[{"name": n, "value": v} for n, v in features.items()])
-    tab.run("camera.hold_still()")
 
 
-def photograph(tab, **options):
-    png = tab.call("Page.captureScreenshot", optimizeForSpeed=True, **options)["data"]
-    tab.run(f"camera.develop({json.dumps(png)})")
+def photograph(tab, part=WINDOW):
+    png = tab.call("Page.captureScreenshot", optimizeForSpeed=True, clip={**part, "scale": 1})["data"]
+    tab.run(f"camera.develop({json.dumps(png)}, {json.dumps(part)})")
 
 
 def colors(tab, theme, selector):
@@ -86,6 +87,70 @@ def test_the_calendar_tells_past_days_from_today_and_those_to_come(tab):
         assert len(set(days)) == 3 and days == [days[0]] * 9 + [days[9]] + [days[10]] * 14, theme
 
 
+LOOKED = [{"tend": ["bramble", deed]} for deed in ["feed", "open"]]
+
+SCENES = [
+    ([],),
+    (nights(10), "Listen to Alder", "Listen to Bramble", "Knock once", "Add space", "Season"),
+    (nights(1), "Listen to Alder", "Captions", "End the day"),
+    (nights(9), "Listen to Bramble", "Look inside"),
+    (nights(13), "Listen to Alder", "Look inside"),
+    (nights(2), "Listen to Clover", "Look inside", "Cut out the queen cells"),
+    ([], "Recordings"),
+    ([*nights(8), *LOOKED, "end_day"], "Recordings", "Play day by day"),
+    (nights(24),),
+    (nights(24), "Recordings", "Bramble, day 10", "Idle workers: 52"),
+    ([], "Field guide"),
+    ([], "Field guide", "Beggars"),
+    ([], "Ear test"),
+    ([], "Ear test", "Play a colony", "Hot"),
+]
+
+# A class that a view turns on and off tells of something, so a new one is checked too.
+SWITCHED = sorted({
+    name for path in (HERE.parent / "site/src").rglob("*.stet")
+    for name in re.findall(r"\bclass\.([\w-]+)=", path.read_text())
+})
+
+
+# On words, "piping" is only a job's tint, which the disc or the dot beside them shows. The marks of a swarm
+# and of starving have shapes of their own, and don't need their red.
+TOLD_OTHERWISE = re.compile(r"(entry|tally).piping being piping|(swarmed|starved).danger being danger")
+
+
+def strengths(tab, theme, batches):
+    """For each cue, the greatest contrast between a pixel with it and the same pixel without it."""
+    set_theme(tab, theme)
+    photograph(tab)
+    found = {}
+    for batch in batches:
+        photograph(tab, tab.run(f"camera.leave_out({json.dumps(batch)})"))
+        found.update(zip(batch, tab.run("camera.put_back()"), strict=True))
+    return found
+
+
+def test_whatever_shows_in_the_usual_theme_shows_in_high_contrast(tab):
+    checked, lost = [], []
+    for scene in SCENES:
+        show(tab, *scene)
+        set_theme(tab, "usual")
+        batches = tab.run(f"camera.find_cues({json.dumps(SWITCHED)}, {json.dumps(checked)})")
+        usual = {cue: contrast for cue, contrast in strengths(tab, "usual", batches).items() if contrast > 1.1}
+        checked += usual
+        batches = [batch for batch in batches if usual.keys() & batch]
+        for theme in HIGH_CONTRAST:
+            now = strengths(tab, theme, batches)
+
+            # WCAG asks 3 to 1 of a graphic. What was fainter than that may stay about as faint.
+            lost += [
+                f"{theme}: {cue} has a contrast of {now[cue]:.1f}, from {contrast:.1f}"
+                for cue, contrast in usual.items()
+                if now[cue] < min(3, 0.9 * contrast) and not TOLD_OTHERWISE.search(cue)
+            ]
+    assert len(checked) > 250, "few cues were found, so the camera may be broken"
+    assert not lost, "\n".join([f"{len(lost)} are lost", *lost])
+
+
 def give_up(*_):
     raise TimeoutError("the page hasn't answered, or a control is missing")
 
@@ -93,7 +158,8 @@ def give_up(*_):
 signal.signal(signal.SIGALRM, give_up)
 signal.alarm(120)
 with chromium.open_site(os.environ["SITE"]) as opened:
-    opened.call("Emulation.setDeviceMetricsOverride", width=1280, height=1100, deviceScaleFactor=1, mobile=False)
+    size = {"width": WINDOW["width"], "height": WINDOW["height"]}
+    opened.call("Emulation.setDeviceMetricsOverride", deviceScaleFactor=1, mobile=False, **size)
     for name, test in list(globals().items()):
         if name.startswith("test_"):
             print(name, flush=True)
