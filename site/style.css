@@ -52,3 +52,12 @@ p { margin: 0 }
 
 /* Toasts sit over the sky, where they cover no buttons. */
 .toasts { --toasts-inset: 5rem auto auto max(1rem, 50% - 24rem) }
+
+/* A high-contrast theme takes away backgrounds and the colors of text, but leaves an SVG's own. So words
+   and icons go by the theme, and a picture keeps its colors on its own dark ground. */
+@media (forced-colors: active) {
+  svg { color: inherit !important }
+  button:disabled { opacity: 1 !important; border-style: dashed }
+  .danger { text-decoration: underline wavy }
+  button.primary { border-width: 3px }
+}

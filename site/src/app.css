@@ -19,3 +19,8 @@ h1 img { width: 2rem }
 
 .screens { margin: 0; border: 0; box-shadow: none }
 .screen { margin: 0; padding: 0 }
+
+/* A high-contrast theme pads the tabs, which would push the last off a phone. */
+@media (forced-colors: active) {
+  .screens { gap: 0.25rem }
+}

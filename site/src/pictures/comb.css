@@ -9,3 +9,7 @@
 .queen-cell, .emergency-cell { fill: #d9bd86; stroke: #6b4c2f; stroke-width: 1.5 }
 .queen-cell.piping, .emergency-cell.piping { fill: var(--tint) }
 .emergency-cell.dead { fill: #35322e; stroke: #b5aea3 }
+
+@media (forced-colors: active) {
+  .comb { background: var(--panel) }
+}

@@ -10,3 +10,8 @@ text { fill: var(--muted-foreground); font-size: 10px; text-anchor: middle }
   from { clip-path: inset(0 100% 0 0) }
   to { clip-path: inset(0) }
 }
+
+@media (forced-colors: active) {
+  path, .roar { stroke: CanvasText }
+  text { fill: CanvasText }
+}

@@ -56,3 +56,13 @@
 }
 .days .past { background: #a87a2c }
 .days .present { background: #ffd978 }
+
+@media (forced-colors: active) {
+  .scene::after { forced-color-adjust: none }
+  .stand[aria-pressed="true"] span { background: Highlight; color: HighlightText }
+  .today p { width: fit-content; background: Canvas }
+  .calendar li[aria-current="true"] { text-decoration: underline }
+  .days i { forced-color-adjust: none; border: 2px solid CanvasText; border-radius: 50%; aspect-ratio: 1; background: Canvas; clip-path: none }
+  .days .past { background: CanvasText }
+  .days .present { border-radius: 0; background: var(--honey) }
+}

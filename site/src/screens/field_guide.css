@@ -38,3 +38,8 @@
 
 /* At this size, a note needs an outline to be seen. */
 .entry :global(.notes) { stroke: var(--tint); stroke-width: 1.5 }
+
+@media (forced-colors: active) {
+  .entry[aria-pressed="true"] { background: Highlight }
+  .entry i, .entry small { color: inherit }
+}

@@ -5,3 +5,7 @@ h2 { font-size: 2.4rem }
 .verdict { color: var(--wax); font: italic 1.2rem/1.35 var(--font-heading) }
 .ledger { padding-block: 0.4rem; --background: var(--panel); --card: var(--panel) }
 .ledger :global(tr) { --row-background: var(--panel) }
+
+@media (forced-colors: active) {
+  .jar rect { stroke: CanvasText }
+}

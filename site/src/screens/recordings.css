@@ -23,3 +23,7 @@ header { display: grid; justify-items: center; gap: 0.5rem }
 @media (min-width: 68rem) {
   .recordings { grid-template-columns: 24rem minmax(0, 1fr) }
 }
+
+@media (forced-colors: active) {
+  .controls [aria-pressed="true"], .solo[aria-pressed="true"] { background: Highlight; color: HighlightText }
+}

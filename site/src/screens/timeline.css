@@ -20,3 +20,9 @@ small { text-align: center }
 
 .marks { display: flex; flex-wrap: wrap; justify-content: center; color: var(--wax) }
 .marks :global(svg) { width: 0.8rem; height: 0.8rem }
+
+@media (forced-colors: active) {
+  .take[aria-pressed="true"] { background: Highlight; box-shadow: 0 0 0 2px Highlight }
+  .bar, .bar.sealed { forced-color-adjust: none; background-color: var(--panel) }
+  .marks { color: inherit }
+}

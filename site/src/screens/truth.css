@@ -9,3 +9,8 @@ dd { margin: 0; font: 600 1.25rem var(--font-heading) }
 .tally::before { content: ""; flex: none; width: 0.7rem; height: 0.7rem; border-radius: 50%; background: var(--tint) }
 .tally i { color: var(--tint); font-family: var(--font-heading) }
 .tally b { margin-inline-start: auto; font-variant-numeric: tabular-nums }
+
+@media (forced-colors: active) {
+  .tally::before { forced-color-adjust: none; box-shadow: 0 0 0 1px Canvas, 0 0 0 2px CanvasText }
+  .tally i { color: inherit }
+}

@@ -13,3 +13,7 @@ figcaption { color: var(--wax); font: italic 1rem/1.25 var(--font-heading); text
   }
 }
 @keyframes sweep { to { rotate: 1turn } }
+
+@media (forced-colors: active) {
+  .needle { forced-color-adjust: none }
+}
