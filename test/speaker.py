@@ -53,6 +53,10 @@ def level(samples):
     return math.sqrt(sum(sample * sample for sample in samples) / max(len(samples), 1))
 
 
+def peak(samples):
+    return max(map(abs, samples))
+
+
 def difference(one, other):
     return [a - b for a, b in zip(one, other, strict=True)]
 
@@ -121,6 +125,27 @@ def test_the_volume_counts_before_and_during_a_hum(tab):
     assert level(full) > LOUD
     assert abs(level(half) - level(full) / 4) < SILENT
     assert level(muted) < SILENT
+
+
+def test_a_knock_over_a_loud_hum_stays_under_full_scale_and_can_be_counted(tab):
+    for name, day in [("Bramble", 10), ("Clover", 7)]:
+        steps = [("Volume", 100), f"Listen to {name}", 1]
+        _, hum = record(tab, *steps, 6, day=day, rules="third")
+        _, both = record(tab, *steps, "Knock once", 6, day=day, rules="third")
+        assert peak(both) <= 1, f"{name} peaks at {peak(both)}"
+        assert level(both[:RATE]) > 1.5 * level(hum[:RATE]), "the roar doesn't stand out"
+        assert level(difference(both, hum)[5 * RATE:]) < SILENT, "the hum isn't as it was"
+
+
+def test_the_guides_two_knocks_over_a_hum_stay_under_full_scale(tab):
+    for volume in [85, 100]:
+        steps = ["Field guide", "Queen rearers", "In the whole hive", 1, "Starving", 1, "Well fed", 5]
+        assert max(map(peak, record(tab, ("Volume", volume), *steps))) <= 1, volume
+
+
+def test_a_loud_hum_keeps_its_level_at_the_usual_volume(tab):
+    _, hum = record(tab, "Listen to Bramble", 1, 6, day=10, rules="third")
+    assert abs(level(hum) - 0.150) < 0.001
 
 
 def test_the_next_clip_wakes_a_suspended_speaker(tab):
