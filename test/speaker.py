@@ -9,6 +9,7 @@ import json
 import math
 import os
 import pathlib
+import random
 import signal
 import sys
 
@@ -47,6 +48,11 @@ def record(tab, *steps, day=9, rules="first"):
 
 def lock_phone(tab):
     tab.run("tape.context.suspend()")
+
+
+def amplify(times):
+    """A step that makes every later clip that much louder than the synthesizer made it."""
+    return lambda tab: tab.run(f"tape.boost = {times}")
 
 
 def level(samples):
@@ -141,6 +147,25 @@ def test_the_guides_two_knocks_over_a_hum_stay_under_full_scale(tab):
     for volume in [85, 100]:
         steps = ["Field guide", "Queen rearers", "In the whole hive", 1, "Starving", 1, "Well fed", 5]
         assert max(map(peak, record(tab, ("Volume", volume), *steps))) <= 1, volume
+
+
+def test_no_clips_go_over_full_scale_however_loud_or_many(tab):
+    # Each screen that makes a sound, and the controls there that start one.
+    screens = [
+        (["Listen to Bramble"], ["Listen to Alder", "Listen to Bramble", "Listen to Clover"]),
+        (["Listen to Clover"], ["Knock once", "Feed", "Shade"]),
+        (["Recordings"], [f"Bramble, day {day}" for day in range(6, 10)]),
+        (["Field guide", "Searchers"], ["Alone", "In the whole hive", "Well fed", "Starving"]),
+        (["Ear test"], ["Play a colony"]),
+    ]
+    draw = random.Random(1)
+    for way_in, controls in screens:
+        for boost in [1, 3, 1000]:
+            # A clip that's stopped takes a while to fade, so these all pile up.
+            steps = [amplify(boost), ("Volume", 100), *way_in, 1, *draw.sample(controls, len(controls)), 1]
+            spans = record(tab, *steps, ("Volume", draw.randint(1, 99)), 1, day=10, rules="third")
+            loudest = max(peak(span) for span in spans if span)
+            assert LOUD < loudest <= 1, f"{way_in} peaks at {loudest}, with clips {boost} times as loud"
 
 
 def test_a_loud_hum_keeps_its_level_at_the_usual_volume(tab):

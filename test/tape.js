@@ -6,6 +6,7 @@ const tape = {
   context: null,
   rendering: null,
   isAsleep: false,
+  boost: 1,
 
   // Lets that much sound play, and returns where on the tape it begins and ends.
   async run(seconds) {
@@ -43,6 +44,11 @@ window.AudioContext = class extends OfflineAudioContext {
   get state() { return tape.isAsleep ? "suspended" : "running" }
   async suspend() { tape.isAsleep = true }
   async resume() { tape.isAsleep = false }
+}
+
+const copyToChannel = AudioBuffer.prototype.copyToChannel
+AudioBuffer.prototype.copyToChannel = function (samples, ...rest) {
+  copyToChannel.call(this, samples.map(sample => sample * tape.boost), ...rest)
 }
 
 // The page ends a roar by the real clock, which on a slow machine could get ahead of the tape.
