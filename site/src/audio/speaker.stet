@@ -35,12 +35,25 @@ var channels = Map<Int, Channel>()
 var last_id = 0
 var gain = 1.0
 
+// A shaper's curve covers its input from -1 to 1, and holds anything louder at its ends. So the sum
+// is scaled down to fit, and the curve is stretched to match.
+fn limit(context: AudioContext, sum: GainNode) -> WaveShaperNode {
+  (loudest, steps) = (4.0, 1024)
+  curve = List.filled_by(
+    2 * steps + 1,
+    at => synth.under_full_scale(loudest * F64(at - steps) / F64(steps)),
+  )
+  shaper = WaveShaperNode(context, curve: curve)
+  sum.connect(GainNode(context, gain: 1.0 / loudest)).connect(shaper)
+  shaper
+}
+
 // A browser allows sound only after a click or a key press, so this waits for the first clip.
 fn connect() -> Output? {
   if @output is none and window.supports("AudioContext") {
     context = AudioContext(sample_rate: synth.sample_rate)
     volume = GainNode(context, gain: @gain)
-    volume.connect(context.destination)
+    limit(context, volume).connect(context.destination)
     @output = Output { context, volume }
   }
 

@@ -99,6 +99,20 @@ fn limited(mix: [F64]) -> List<F32> {
   mix.map(sample => F32(sample / (0.4 + sample * sample).sqrt()))
 }
 
+// Clips that play together can add up to more than full scale. This leaves their sum as it is up to
+// the knee, which no hum reaches at the usual volume, and rounds off the rest.
+pub fn under_full_scale(sum: F64) -> F64 {
+  require sum.abs() <= 100.0
+  claim result.abs() < 1.0
+  claim if sum.abs() <= 0.75 { result == sum }
+
+  (knee, room) = (0.75, 0.22)
+  if sum.abs() <= knee { return sum }
+  excess = sum.abs() - knee
+  rounded = knee + room * excess / (room + excess)
+  if sum < 0.0 { -rounded } else { rounded }
+}
+
 // One turn of a colony's hum, to be played as a loop.
 pub fn hum(notes: [Note]) -> List<F32> {
   var mix = List.filled(samples_in(score.loop_seconds), 0.0)
