@@ -119,7 +119,11 @@ function luminance({ data, width, x: left, y: top }, x, y) {
 // Nothing moves, so that two pictures differ only by what's left out.
 const hiding = new CSSStyleSheet()
 hiding.replaceSync(`
-  *, ::before, ::after { transition: none !important; animation-play-state: paused !important; animation-delay: -1s !important }
+  *, ::before, ::after {
+    transition: none !important;
+    animation-play-state: paused !important;
+    animation-delay: -1s !important;
+  }
   [data-hide=all], [data-hide=before]::before, [data-hide=after]::after { visibility: hidden !important }
 `)
 document.adoptedStyleSheets = [hiding]
