@@ -3,6 +3,7 @@ import sha256
 
 import ./jobs { Job }
 import ./sound { Layer, Sound }
+import ./waste
 
 fn after(moves: [Move], seed: u32 = 5) -> Season { Diary(seed, moves: moves).replay() }
 
@@ -271,4 +272,16 @@ test "a look can be the end of a starving colony, and then none of its brood hat
   dawn = after(look + look + look)
   expect newborn(next_morning(dawn, [], :alder)) == 4
   expect not next_morning(dawn, [:tend(:alder, :open)], :alder).is_alive()
+}
+
+test "on day 1 of any season just one hive whimpers, with a day's food, until it's fed" (
+  seed: u32,
+) {
+  dawn = after([], seed: seed)
+  whimpering = Name.all.filter(name => Sound.of(dawn.hive(name).bees).voices(:begging) > 0)
+  expect whimpering.size == 1
+  hungry = whimpering[0]
+  expect Roar.of(dawn.hive(hungry).bees).tenths_to_settle == 42
+  expect waste.warning(dawn, hungry, :feed) is none
+  expect Sound.of(after([:tend(hungry, :feed)], seed: seed).hive(hungry).bees).voices(:begging) == 0
 }

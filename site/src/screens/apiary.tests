@@ -78,3 +78,14 @@ test "a colony that dwindles to nothing is in the news for one morning, and isn'
     end_day(tab)
   }
 }
+
+test "the news has each hive's mishap in turn, and then the outlook" {
+  expect open_on_day(19).texts(css(".news p")) == [
+    "You find 26 starved bees under Alder.",
+    "You find 14 starved bees under Bramble.",
+    "The limes are dripping with nectar, and the hottest days are here. This is the crop.",
+  ]
+  expect open_on_day(20).texts(css(".news p"))
+    == ["The last of Alder's bees have starved.", "Tomorrow: cloudy, 26°C."]
+  expect open_on_day(24).texts(css(".news p")) == ["This is the last day before the harvest."]
+}

@@ -280,3 +280,33 @@ test "a question loses none of a season that can't be saved" {
   tab.click("Do it anyway")
   expect tab.is_visible("Day 2 of 24") and tab.count(css(".bramble .feeder")) == 1
 }
+
+// Each day on which season 5's cells are too young to toot, with its weather and its whole news.
+const secret_days: List<(Int, Text, Text, Text)> = [
+  (3, "Clover", "Cloudy, 15°C.", "Tomorrow: sunny, 19°C."),
+  (4, "Clover", "Sunny, 19°C.", "Tomorrow: cloudy, 14°C."),
+  (5, "Clover", "Cloudy, 14°C.", "Tomorrow: rain, 11°C."),
+  (6, "Clover", "Rain, 11°C.", "You find 7 starved bees under Alder. Tomorrow: sunny, 24°C."),
+  (14, "Alder", "Cloudy, 26°C.", "Tomorrow: sunny, 26°C."),
+  (15, "Alder", "Sunny, 26°C.", "Tomorrow: rain, 20°C."),
+  (16, "Alder", "Rain, 20°C.", "Tomorrow: sunny, 28°C."),
+  (17, "Alder", "Sunny, 28°C.", "Tomorrow: cloudy, 26°C."),
+]
+
+// Whole texts are compared, so that any word that's added fails.
+test "until toots are due, no news, note, question or story tells living cells from dead" {
+  set_time_limit(120s)
+  (day, name, weather, news) = each(secret_days)
+  tab = open_on_day(day)
+  expect tab.texts(css(".news")) == [news]
+  tab.click("Listen to {name}")
+  expect tab.attribute("Give the queen", "aria-description") == "Your one spare queen"
+  tab.click("Give the queen")
+  expect tab.texts(css("dialog"))
+    == ["{name} might kill her. Give her anyway? Keep her Do it anyway"]
+  tab.click("Keep her")
+  helpers.end_day(tab)
+  for label in ["Recordings", "{name}, day {day}"] { tab.click(label) }
+  expect tab.is_visible("The truth is sealed")
+  expect tab.texts(css(".story")) == ["{weather} You listened."]
+}

@@ -1,7 +1,9 @@
-import test_tabs { css, open_tab, wait }
+import test_tabs { BrowserTab, css, open_tab, wait }
 
 import ../audio/speaker { Speaker }
-import ../helpers { FakeSpeaker, end_day, open_lossless_save_on_day, open_on_day, playing }
+import ../helpers {
+  FakeSpeaker, end_day, open_after, open_lossless_save_on_day, open_on_day, playing, question,
+}
 import ../rules/sound
 
 with test_tabs, Speaker = FakeSpeaker {}
@@ -162,4 +164,61 @@ test "an older season has no spare queen, and its key does nothing" {
   expect (tab.screen(), tab.stored(:local, "diary")) == before and not is_playing(:searching)
   tab.click("Keyboard shortcuts")
   expect tab.screen().contains("End the day") and not tab.screen().contains("Give the queen")
+}
+
+fn caption(tab: BrowserTab) -> Text { tab.texts(css("figcaption")).join(" ") }
+fn note(tab: BrowserTab, label: Str) -> Text? { tab.attribute(label, "aria-description") }
+
+// README.md's first hive. The seeds put the hungry colony in each place, and at each size.
+test "on day 1 just one hive whimpers, its knock takes 4.2 seconds, and a feed quiets it" {
+  set_time_limit(120s)
+  (seed, hungry) = each<(u32, Text)>((5, "Alder"), (1, "Bramble"), (3, "Clover"))
+  tab = open_after([], season: seed)
+  for label in ["Start with Alder", "Captions"] { tab.click(label) }
+  for (key, name) in [("1", "Alder"), ("2", "Bramble"), ("3", "Clover")] {
+    tab.press(key)
+    expect caption(tab).contains("whimpers") == (name == hungry)
+  }
+
+  tab.press("1")
+  if hungry != "Alder" { tab.click("Listen to {hungry}") }
+  tab.click("Knock once")
+  wait(5s)
+  expect tab.texts(css(".answer")) == ["The roar settles in 4.2 seconds."]
+  tab.click("Feed")
+  expect question(tab) is none and note(tab, "Feed") == "Done for today"
+  expect caption(tab).contains("hum") and not caption(tab).contains("whimpers")
+  expect not is_playing(:begging)
+}
+
+test "a dead hive is silent, answers no knock, takes no gift and has only comb inside" {
+  tab = open_on_day(20)
+  for label in ["Listen to Alder", "Captions", "Knock once"] { tab.click(label) }
+  wait(6s)
+  expect caption(tab) == "silence" and tab.texts(css(".answer")) == ["Nothing answers."]
+  for label in ["Feed", "Add space", "Give the queen"] {
+    expect note(tab, label) == "There are no bees" and tab.is_disabled(label)
+  }
+
+  tab.click("Look inside")
+  expect tab.is_visible("There's nothing here but empty comb.")
+}
+
+test "a box and the parasol each get a message, and then a note of why there's no more" {
+  tab = open_on_day(1)
+  for label in ["Listen to Alder", "Add space"] { tab.click(label) }
+  expect tab.is_visible("You slide an empty box under Alder.")
+  tab.click("Shade")
+  expect tab.is_visible("You move the parasol over Alder.")
+  expect note(tab, "Add space") == "Done for today" and note(tab, "Shade") == "The parasol is here"
+  end_day(tab)
+  tab.click("Add space")
+  end_day(tab)
+  expect note(tab, "Add space") == "It can't go higher"
+  for label in ["Listen to Bramble", "Add space", "Listen to Clover", "Add space"] {
+    tab.click(label)
+  }
+
+  end_day(tab)
+  expect note(tab, "Add space") == "No boxes left"
 }

@@ -5,7 +5,7 @@ import ../helpers {
   FakeSpeaker, end_day, nights, open_after, open_lossless_save_on_day, open_old_save_on_day,
   open_on_day, playing,
 }
-import ../rules/season { Move }
+import ../rules/season { Deed, Move }
 
 with test_tabs, Speaker = FakeSpeaker {}
 
@@ -174,4 +174,44 @@ test "a save from before the losses has none, until the season is tried again" {
   expect tab.is_visible("12 jars of honey") and tab.is_visible("Alder is dead, and gives no jars.")
   tab.click("Recordings")
   expect tab.count(css(".take[aria-label^=Clover] .searching")) == 6
+}
+
+// Season 55 is kept whole by the first three. Each of the other seasons differs by one deed.
+test "the verdict tells keeping by ear from a look, a lost queen and a swarm" {
+  set_time_limit(120s)
+  feed: (Int, Name, Deed) = (1, :alder, :feed)
+  space: (Int, Name, Deed) = (9, :alder, :add_box)
+  queen: (Int, Name, Deed) = (15, :clover, :give_queen)
+  look: (Int, Name, Deed) = (24, :alder, :open)
+  (deeds, jars, expected) = each<(List<(Int, Name, Deed)>, Int, Text)>(
+    (
+      [feed, space, queen],
+      26,
+      "No bee starved or swarmed, and you never lifted a roof. That's keeping by ear.",
+    ),
+    (
+      [feed, space, queen, look],
+      24,
+      "No bee starved or swarmed. Could you do it without lifting a roof?",
+    ),
+    (
+      [feed, space],
+      19,
+      "Not every colony came through. Replay the season, and listen for the moan.",
+    ),
+    (
+      [feed, queen],
+      15,
+      "Nobody starved, but a swarm got away. Replay the days before it, and listen for the growl.",
+    ),
+  )
+  var moves = List<Move>()
+  for today in 1..=24 {
+    moves += deeds.filter(deed => deed.0 == today).map(deed => Move.tend(deed.1, deed.2))
+      + nights(1)
+  }
+
+  tab = open_after(moves, season: 55)
+  expect tab.is_visible("{jars} jars of honey") and tab.texts(css(".verdict")) == [expected]
+  expect tab.is_visible("Left alone, these bees would have given 9.")
 }

@@ -143,3 +143,22 @@ test "a dead hive shows no queen, and no advice" {
   for label in ["Listen to Alder", "Look inside"] { tab.click(label) }
   expect succession(tab) == ("", [0, 0, 0, 0]) and not tab.has_text(role(:dialog), "queen")
 }
+
+test "once its swarm cells are cut, the keeper is told that a crowded colony will start more" {
+  tab = open_on_day(9)
+  advice = "The queen cells are gone. A crowded colony will start new ones."
+  for label in ["Listen to Bramble", "Look inside"] { tab.click(label) }
+  expect not tab.is_visible(advice)
+  tab.click("Cut out the queen cells")
+  expect tab.is_visible(advice)
+}
+
+test "dead cells are said to need the spare queen, and a chill holds them back until they're cut" {
+  tab = open_on_day(14)
+  for label in ["Listen to Alder", "Look inside"] { tab.click(label) }
+  expect tab.is_visible("These cells will never hatch. Only a spare queen can save it.")
+  expect tab.has_text(role(:dialog), "costs a day's foraging and holds its cells back a day.")
+  tab.click("Cut out the queen cells")
+  expect tab.is_visible("It will build no more cells. Only a spare queen can save it.")
+  expect tab.has_text(role(:dialog), "costs a day's foraging.")
+}

@@ -65,3 +65,21 @@ test "the volume reaches the speaker, and is remembered" {
   tab.reload()
   expect tab.value("Volume") == "30"
 }
+
+test "in a season that loses no queens, neither the invitation nor a tip speaks of a moan" {
+  tab = if each(true, false) {
+    helpers.open_old_save_on_day(1)
+  } else {
+    helpers.open_lossless_save_on_day(1)
+  }
+
+  expect tab.texts(css(".invitation dt"))
+    == ["Falling whimpers", "A rush of air", "A growl, then ticking"]
+  expect tab.texts(css(".invitation dd"))[2] == "They'll swarm. Add space."
+  expect not tab.has_text(css(".invitation"), "moan")
+  tab.click("Listen to Alder")
+  expect tab.attribute("Add space", "data-tip") == "For a loud growl, or ticking"
+  tip = tab.attribute("Look inside", "data-tip") else ""
+  expect tip.starts_with("For toots, or when you have to know. It chills the hive")
+  expect not tip.contains("moan")
+}
