@@ -56,13 +56,17 @@ test "every note of the score is in the samples" {
 test "the first queen to pipe stands out of a big, crowded, hot and hungry colony's hum" {
   piping = joined_by(joined_by(Example.swarming.colony(size: 200), 80, :fanning), 30, :begging)
   expect Sound.of(piping).voices(:piping) == 1
-  day_before = Colony { ..piping, cell_age: 2 }
+  day_before = Colony { ..piping, succession: :swarm_cells(2) }
   expect power_near(hum_of(piping), 570.0) > 3.0 * power_near(hum_of(day_before), 570.0)
 }
 
 test "a lone queen's toots stand out of the loudest moan" {
-  living = Colony { ..Example.queenless.colony(size: 280), queen: :in_cells(:living, 5) }
-  dead = Colony { ..living, queen: :in_cells(:dead, 5) }
+  living = Colony {
+    ..Example.queenless.colony(size: 280),
+    succession: :emergency_cells(:living, 5),
+  }
+
+  dead = Colony { ..living, succession: :emergency_cells(:dead, 5) }
   expect power_near(hum_of(living), 570.0) > 3.0 * power_near(hum_of(dead), 570.0)
 }
 

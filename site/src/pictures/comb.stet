@@ -51,28 +51,28 @@ pub view Comb(bees: Colony, singled_out: Layer? = none) {
         <use href="#bee" transform="scale(1.4 1.7)"/>
       </g>
     }
-    // Emergency cells are built out sideways from a worker's cell, so they're crooked.
-    if bees.queen is :in_cells(cells, _) {
-      for index in 0..queen_cells {
+    match bees.succession {
+      :swarm_cells(age) => for index in 0..queen_cells {
+        <path
+          class="queen-cell"
+          class.piping={index < bees.piping_queens()}
+          transform="translate({16 + 30 * index} {@floor}) scale(1 {0.6 + 0.1 * F64(age)})"
+          d="M-10 0q-4 14 1 22q0 16 9 16t9-16q5-8 1-22ZM-10 10q10 5 20 0M-8 22q8 5 16 0"
+        />
+      }
+
+      // These are built out sideways from a worker's cell, so they're crooked.
+      :emergency_cells(viability, _) => for index in 0..queen_cells {
         <g
-          class="emergency-cell {cells.name}"
+          class="emergency-cell {viability.name}"
           class.piping={index < bees.piping_queens()}
           transform="translate({8 + 34 * index} {@floor})"
         >
           <path d="M-9 0h16q13 3 13 18q0 14-8 14t-8-14q-13-2-13-18Z"/>
-          if cells == :dead { <path d="M7 14l10 10M17 14l-10 10"/> }
+          if viability == :dead { <path d="M7 14l10 10M17 14l-10 10"/> }
         </g>
       }
-    }
-    if bees.cell_age > 0 {
-      for index in 0..queen_cells {
-        <path
-          class="queen-cell"
-          class.piping={index < bees.piping_queens()}
-          transform="translate({16 + 30 * index} {@floor}) scale(1 {0.6 + 0.1 * F64(bees.cell_age)})"
-          d="M-10 0q-4 14 1 22q0 16 9 16t9-16q5-8 1-22ZM-10 10q10 5 20 0M-8 22q8 5 16 0"
-        />
-      }
+      :queen_only | :no_queen_or_cells => {}
     }
   </svg>
 }

@@ -29,15 +29,19 @@ const days_of_syrup = 5
 const opening_chill = 6
 
 pub type Boxes = Int where 1 <= it <= max_boxes
-pub type CellAge = Int where 0 <= it <= swarming_age
+pub type SwarmCellAge = Int where 1 <= it <= swarming_age
+pub type EmergencyCellAge = Int where 1 <= it <= last_emergency_age
 
-pub type EmergencyAge = Int where 1 <= it <= last_emergency_age
+// Whether emergency cells will hatch. The workers tend dead ones just as they do living ones.
+pub type Viability = living | dead
 
-// The workers tend dead emergency cells just as they do living ones.
-pub type Cells = living | dead
-
-// A colony that loses its queen tries once to rear another, in emergency cells.
-pub type Queen = laying | in_cells(cells: Cells, age: EmergencyAge) | gone
+// A colony's queen and its queen cells. Swarm cells are built beside a queen, and emergency cells
+// are the one try to replace her, so no colony has both.
+pub type Succession =
+  | queen_only
+  | swarm_cells(age: SwarmCellAge)
+  | emergency_cells(viability: Viability, age: EmergencyCellAge)
+  | no_queen_or_cells
 
 pub data Colony {
   // The youngest come first.
@@ -49,9 +53,7 @@ pub data Colony {
   sun_trap: Int,
   weather: Weather,
   boxes: Boxes = 2,
-  queen: Queen = :laying,
-  // This is 0 while there are no swarm cells.
-  cell_age: CellAge = 0,
+  succession: Succession = :queen_only,
   is_shaded: Bool = false,
   was_opened: Bool = false,
   // The spare queen waits at the door until night.
@@ -71,9 +73,12 @@ pub spec fn young(workers: [Worker]) -> Int { jobs.ages(workers).count(age => ag
 // The workers who hatched last night.
 pub spec fn newborn(workers: [Worker]) -> Int { jobs.ages(workers).count(age => age == 0) }
 
+// Claims say this and not `has_queen`, so that a slip in that can't make them true.
+pub spec fn is_queenright(bees: Colony) -> Bool { bees.succession is :queen_only | :swarm_cells(_) }
+
 pub fn Colony.is_alive(self) -> Bool { not @workers.is_empty() }
-pub fn Colony.has_queen(self) -> Bool { @queen == :laying }
-pub fn Colony.has_cells(self) -> Bool { @cell_age > 0 or @queen is :in_cells(_, _) }
+pub fn Colony.has_queen(self) -> Bool { @succession is :queen_only | :swarm_cells(_) }
+pub fn Colony.has_cells(self) -> Bool { @succession is not :queen_only | :no_queen_or_cells }
 pub fn Colony.is_crowded(self) -> Bool { @count(:idling) >= crowd }
 pub fn Colony.is_hungry(self) -> Bool { @stores < 2 * @workers.size }
 pub fn Colony.takes_syrup(self) -> Bool { @stores < days_of_syrup * @workers.size }
@@ -81,17 +86,21 @@ pub fn Colony.is_hot(self) -> Bool { @temperature() > ideal_temperature }
 pub fn Colony.is_hot_when_shut(self) -> Bool { Colony { ..self, was_opened: false }.is_hot() }
 
 // A colony that has a queen, or one on the way, kills the spare.
-pub fn Colony.accepts_queen(self) -> Bool { @queen is :gone | :in_cells(:dead, _) }
+pub fn Colony.accepts_queen(self) -> Bool {
+  @succession is :no_queen_or_cells | :emergency_cells(:dead, _)
+}
 
-// Whether it has emergency cells, living or dead, that aren't yet due to toot.
-pub fn Colony.has_young_cells(self) -> Bool { @queen is :in_cells(_, age) and age < tooting_age }
+// Living or dead, these aren't yet due to toot.
+pub fn Colony.has_young_emergency_cells(self) -> Bool {
+  @succession is :emergency_cells(_, age) and age < tooting_age
+}
 
 // A young queen doesn't outlive the workers who feed her.
 pub fn Colony.piping_queens(self) -> Size {
   if not @is_alive() { return 0 }
-  match @queen {
-    :laying => max(@cell_age - piping_age + 1, 0)
-    :in_cells(:living, age) if age >= tooting_age => 1
+  match @succession {
+    :swarm_cells(age) if age >= piping_age => age - piping_age + 1
+    :emergency_cells(:living, age) if age >= tooting_age => 1
     else => 0
   }
 }
@@ -123,8 +132,11 @@ fn Colony.cold(self) -> Int { max(18 - @weather.air - @percent_full() / 20, 0) }
 fn Colony.share(self, percent: Int) -> Int { (@workers.size * percent).ceil_div(100) }
 
 fn Colony.rearers_needed(self) -> Int {
-  if @queen is :in_cells(_, _) { return emergency_rearers }
-  if @cell_age > 0 { fewest_rearers + 2 * @cell_age } else { 0 }
+  match @succession {
+    :swarm_cells(age) => fewest_rearers + 2 * age
+    :emergency_cells(_, _) => emergency_rearers
+    :queen_only | :no_queen_or_cells => 0
+  }
 }
 
 // What has to be done, with the most urgent first.
@@ -147,7 +159,7 @@ fn Colony.needs(self) -> List<Need> {
 }
 
 pub spec fn searches_if_queenless(bees: Colony) -> Bool {
-  (bees.count(:searching) > 0) == (bees.workers.size > 0 and bees.queen != :laying)
+  (bees.count(:searching) > 0) == (bees.workers.size > 0 and not is_queenright(bees))
 }
 
 // Gives every worker the job that the colony now needs of her.
@@ -164,8 +176,7 @@ pub fn Colony.set_to_work(edit self) {
 }
 
 pub fn Colony.lose_cells(edit self) {
-  @cell_age = 0
-  if not @has_queen() { @queen = :gone }
+  @succession = if @has_queen() { :queen_only } else { :no_queen_or_cells }
 }
 
 // What a keeper can do to a colony.
@@ -176,8 +187,11 @@ pub fn Colony.receive(edit self, care: Care) {
   claim @workers.size == old @workers.size
   claim young(@workers) == old young(@workers)
   claim @stores >= old @stores
-  claim @cell_age == if care == :cut_cells { 0 } else { old @cell_age }
-  claim @queen == if care == :cut_cells and old @queen != :laying { :gone } else { old @queen }
+  claim care == :cut_cells or @succession == old @succession
+  claim if care == :cut_cells {
+    @succession == if old is_queenright(self) { :queen_only } else { :no_queen_or_cells }
+  }
+
   claim @has_cage == (care == :give_queen or old @has_cage)
   claim searches_if_queenless(self)
   claim @was_opened == (care == :open or old @was_opened)

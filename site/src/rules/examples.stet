@@ -18,9 +18,9 @@ pub fn Example.colony(self, size: Size = 120) -> Colony {
     :hungry => bees.stores = size / 2
     :hot => bees.weather.air = 31
     :crowded => bees.boxes = 1
-    :swarming => (bees.boxes, bees.cell_age) = (1, colony.piping_age)
+    :swarming => (bees.boxes, bees.succession) = (1, :swarm_cells(colony.piping_age))
     :chilled => bees.was_opened = true
-    :queenless => bees.queen = :in_cells(:living, 1)
+    :queenless => bees.succession = :emergency_cells(:living, 1)
   }
 
   bees.set_to_work()

@@ -12,7 +12,7 @@ const days_left_for_bees = 5
 pub fn jars_from(bees: Colony) -> Int {
   spec left = bees.stores - result * meals_per_jar
 
-  spec is_thriving = bees.workers.size > 0 and bees.queen == :laying
+  spec is_thriving = bees.workers.size > 0 and colony.is_queenright(bees)
 
   // A colony that's dead or queenless gives nothing.
   claim is_thriving or result == 0

@@ -1,5 +1,5 @@
 // A colony, with a recording of each morning that it has lived through.
-import ./colony { Care, Cells, Colony }
+import ./colony { Care, Colony, Viability, is_queenright }
 import ./night { Outcome }
 import ./rulebook { Rules }
 import ./sound { Sound }
@@ -20,12 +20,12 @@ pub type Hive {
       warned_on(@recordings, day - 3) and warned_on(@recordings, day - 2)
     }
   }
-  // That holds because queen cells only grow past their first two days on such mornings.
-  claim if @bees.cell_age >= 2 {
-    warned_on(@recordings, @recordings.size - @bees.cell_age + 1)
+  // That holds because swarm cells only grow past their first two days on such mornings.
+  claim if @bees.succession is :swarm_cells(age) and age >= 2 {
+    warned_on(@recordings, @recordings.size - age + 1)
   }
-  claim if @bees.cell_age >= 3 {
-    warned_on(@recordings, @recordings.size - @bees.cell_age + 2)
+  claim if @bees.succession is :swarm_cells(age) and age >= 3 {
+    warned_on(@recordings, @recordings.size - age + 2)
   }
   // Bees can't leave without its being recorded as a swarm, which would get round the warning.
   claim every day in 1..@recordings.size {
@@ -49,14 +49,14 @@ pub type Hive {
     needs_a_queen(@recordings[@recordings.size - 1], @this_morning)
   }
   // That holds because a queen comes or goes only at night.
-  claim (@bees.queen == :laying) == (@this_morning.queen == :laying)
+  claim is_queenright(@bees) == is_queenright(@this_morning)
 
 spec fn moans_if_queenless(bees: Colony) -> Bool {
-  (Sound.of(bees).voices(:searching) > 0) == (bees.workers.size > 0 and bees.queen != :laying)
+  (Sound.of(bees).voices(:searching) > 0) == (bees.workers.size > 0 and not is_queenright(bees))
 }
 
 spec fn needs_a_queen(day: Recording, next_morning: Colony) -> Bool {
-  day.morning.queen == :laying
+  is_queenright(day.morning)
     or (colony.newborn(next_morning.workers) == 0 and not day.outcome.has_swarmed)
 }
 
@@ -81,7 +81,7 @@ spec fn is_warning(bees: Colony) -> Bool {
 pub fn Hive.new(take bees: Colony) -> Hive {
   claim result.recordings.is_empty() and identical(result.this_morning, result.bees)
 
-  bees.cell_age = 0
+  if bees.succession is :swarm_cells(_) { bees.lose_cells() }
   bees.was_opened = false
   bees.set_to_work()
   Hive { bees, this_morning: bees, recordings: [] }
@@ -94,7 +94,7 @@ pub fn Hive.receive(edit self, care: Care) {
   @bees.receive(care)
 }
 
-pub fn Hive.pass_night(edit self, tomorrow: Weather, rules: Rules, loss: Cells? = none) {
+pub fn Hive.pass_night(edit self, tomorrow: Weather, rules: Rules, loss: Viability? = none) {
   // Today's recording is added, and no earlier one is touched.
   claim @recordings.size == old @recordings.size + 1
   claim identical(@recordings[..old @recordings.size], (old @recordings)[..])
@@ -116,7 +116,7 @@ pub fn Hive.pass_night(edit self, tomorrow: Weather, rules: Rules, loss: Cells? 
 
   // So does whether it wakes with a queen.
   claim if @bees.is_alive() {
-    (@bees.queen == :laying) == (loss is none and night.will_have_queen(old @bees))
+    is_queenright(@bees) == (loss is none and night.will_have_queen(old @bees))
   }
 
   outcome = night.pass(edit @bees, @this_morning, tomorrow, rules, loss: loss)

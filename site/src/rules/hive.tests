@@ -49,9 +49,9 @@ test "a recording is of the morning, before the keeper did anything" {
 }
 
 // A crowded hive on the morning after its queen has died, with swarm cells that were that old.
-fn bereft(cells: Cells, cell_age: Int = 0) -> Hive {
-  var hive = crowded_for(cell_age)
-  hive.pass_night(hive.bees.weather, rulebook.newest, loss: cells)
+fn bereft(viability: Viability, swarm_cell_age: Int = 0) -> Hive {
+  var hive = crowded_for(swarm_cell_age)
+  hive.pass_night(hive.bees.weather, rulebook.newest, loss: viability)
   hive
 }
 
@@ -62,15 +62,15 @@ fn voices_by_day(hive: Hive, layer: sound.Layer) -> List<Int> {
 fn newborn(hive: Hive) -> Int { hive.bees.workers.count(worker => worker.age == 0) }
 
 test "emergency cells tick for six days, and only living ones toot and leave a queen" {
-  cells = each(Cells.all)
-  var hive = bereft(cells)
+  viability = each(Viability.all)
+  var hive = bereft(viability)
   wait_nights(edit hive, 7)
   expect voices_by_day(hive, :rearing) == [6, 6, 6, 6, 6, 6, 0]
   expect voices_by_day(hive, :piping)
-    == if cells == :living { [0, 0, 0, 0, 1, 1, 0] } else { [0, 0, 0, 0, 0, 0, 0] }
+    == if viability == :living { [0, 0, 0, 0, 1, 1, 0] } else { [0, 0, 0, 0, 0, 0, 0] }
   expect voices_by_day(hive, :searching).count(voices => voices > 0)
-    == if cells == :living { 6 } else { 7 }
-  expect newborn(hive) == if cells == :living { 10 } else { 0 }
+    == if viability == :living { 6 } else { 7 }
+  expect newborn(hive) == if viability == :living { 10 } else { 0 }
 }
 
 test "a look holds emergency cells back a day, even on their last" {
@@ -79,33 +79,35 @@ test "a look holds emergency cells back a day, even on their last" {
   wait_nights(edit hive, days_before)
   hive.receive(:open)
   wait_nights(edit hive, 6 - days_before)
-  expect hive.bees.queen == :in_cells(:living, 6)
+  expect hive.bees.succession == :emergency_cells(:living, 6)
   wait_nights(edit hive, 1)
   expect hive.bees.has_queen() and newborn(hive) == 0
 }
 
 test "the queen dies after the night's swarm and brood, and any swarm cells go with her" {
-  cell_age = each(0..=4)
-  var hive = bereft(each(Cells.all), cell_age: cell_age)
+  age = each(0..=4)
+  var hive = bereft(each(Viability.all), swarm_cell_age: age)
   expect newborn(hive) == 10
   for _ in 0..6 {
-    expect hive.bees.cell_age == 0
+    expect hive.bees.succession is not :swarm_cells(_)
     wait_nights(edit hive, 1)
     expect newborn(hive) == 0
   }
 
-  expect hive.bees.cell_age == 0 and hive.swarms() == if cell_age == 4 { 1 } else { 0 }
+  expect hive.bees.succession is not :swarm_cells(_)
+    and hive.swarms() == if age == 4 { 1 } else { 0 }
 }
 
 test "emergency cells that are cut out are never built again" {
   var hive = bereft(:living)
   hive.receive(:cut_cells)
   wait_nights(edit hive, 10)
-  expect hive.bees.queen == :gone and voices_by_day(hive, :rearing)[1..].sum() == 0
+  expect hive.bees.succession == :no_queen_or_cells
+    and voices_by_day(hive, :rearing)[1..].sum() == 0
 }
 
 test "a dead hive builds no emergency cells" {
   var hive = Hive(Example.content.colony(size: 0))
-  hive.pass_night(hive.bees.weather, rulebook.newest, loss: each(Cells.all))
+  hive.pass_night(hive.bees.weather, rulebook.newest, loss: each(Viability.all))
   expect not hive.bees.has_cells()
 }

@@ -36,10 +36,10 @@ fn roll_call(bees: Colony) -> Text {
   Job.all.filter(job => bees.count(job) > 0).map(job => "{bees.count(job)} {job.name}").join(", ")
 }
 
-fn losses_in(seed: u32, rules: Rules) -> List<(Int, Name, Cells)> {
+fn losses_in(seed: u32, rules: Rules) -> List<(Int, Name, Viability)> {
   days(1, 24).flat_map(
     day => Name.all.filter_map(
-      name => on_night(seed, rules, Int(name), day).map(cells => (day, name, cells))
+      name => on_night(seed, rules, Int(name), day).map(viability => (day, name, viability))
     )
   )
 }
@@ -99,7 +99,8 @@ test "a colony whose cells are cut out moans without ticking, and never raises a
 
 test "a queen who dies on the eve of a swarm calls it off" {
   season = played(4)
-  expect morning(season, :clover, 12).cell_age == 3 and days_of(:piping, season, :clover).has(12)
+  expect morning(season, :clover, 12).succession == :swarm_cells(3)
+    and days_of(:piping, season, :clover).has(12)
   (bees, heard) = (morning(season, :clover, 13), Sound.of(morning(season, :clover, 13)))
   expect bees.workers.size == 207 and heard.voices(:piping) == 0
   expect [Layer.searching, :idling, :rearing].all(layer => heard.voices(layer) > 0)
@@ -223,7 +224,7 @@ test "whatever the keeper does, queens come and go as a plain model says, and it
       spare_hands = bees.workers.size - bees.count(:searching) - bees.count(:guarding)
       expect bees.count(:rearing) == if model.age > 0 { min(12, spare_hands) } else { 0 }
       expect heard.voices(:piping) == if model.are_alive and model.age >= 5 { 1 } else { 0 }
-      expect heard.voices(:nursing) == 0 and bees.cell_age == 0
+      expect heard.voices(:nursing) == 0 and bees.succession is not :swarm_cells(_)
     }
   }
 }

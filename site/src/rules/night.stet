@@ -1,5 +1,5 @@
 // What becomes of a colony between one morning and the next.
-import ./colony { CellAge, Cells, Colony, Queen }
+import ./colony { Colony, Succession, Viability, is_queenright }
 import ./jobs { Worker }
 import ./rulebook { Rules }
 import ./weather { Weather }
@@ -11,20 +11,24 @@ const fewest_workers = 30
 
 pub data Outcome { gathered: Int, starved: Size, has_swarmed: Bool }
 
-// If the queen dies tonight, `loss` is the emergency cells that will be built.
+// If the queen dies tonight, `loss` says whether the emergency cells will be living.
 pub fn pass(
   edit bees: Colony,
   morning: Colony,
   tomorrow: Weather,
   rules: Rules,
-  loss: Cells? = none,
+  loss: Viability? = none,
 ) -> Outcome {
   spec survivors = old bees.workers.size - result.starved
 
   claim result.has_swarmed
-    == (old bees.has_queen() and old bees.cell_age == colony.swarming_age and survivors > 0)
-  claim bees.cell_age
-    == if bees.is_alive() and loss is none { next_cell_age(morning, old bees) } else { 0 }
+    == (old bees.succession == :swarm_cells(colony.swarming_age) and survivors > 0)
+  claim if bees.is_alive() and loss is none {
+    bees.succession == next_succession(morning, old bees)
+  } else {
+    bees.succession is not :swarm_cells(_)
+  }
+
   claim not bees.was_opened and not bees.has_cage
   claim colony.searches_if_queenless(bees)
   claim if old bees.count(:foraging) == 0 and old bees.count(:dancing) == 0 { result.gathered == 0 }
@@ -44,27 +48,26 @@ pub fn pass(
   }
 
   // Nothing hatches without a queen.
-  claim old bees.queen == :laying or colony.newborn(bees.workers) == 0
+  claim old is_queenright(bees) or colony.newborn(bees.workers) == 0
 
   // A queen dies only by a loss. A new one comes from ripe living cells, or is the spare.
   claim if bees.is_alive() {
-    (bees.queen == :laying) == (loss is none and will_have_queen(old bees))
+    is_queenright(bees) == (loss is none and will_have_queen(old bees))
   }
 
   // With no loss she stays, even in a colony that dies, so an older season is never queenless.
-  claim old bees.queen != :laying or loss is not none or bees.queen == :laying
+  claim not old is_queenright(bees) or loss is not none or is_queenright(bees)
 
   gathered = gathering(bees)
-  are_cells_ripe = bees.has_queen() and bees.cell_age == colony.swarming_age
+  is_due_to_swarm = bees.succession == :swarm_cells(colony.swarming_age)
   eggs = eggs_hatched(bees, rules)
-  bees.cell_age = next_cell_age(morning, bees)
-  bees.queen = next_queen(bees)
+  bees.succession = next_succession(morning, bees)
   bees.stores += gathered
   starved = eat(edit bees)
-  has_swarmed = are_cells_ripe and bees.is_alive()
+  has_swarmed = is_due_to_swarm and bees.is_alive()
   if has_swarmed { swarm(edit bees) }
   if bees.is_alive() { grow_older(edit bees.workers, eggs) }
-  if loss is some(cells) { (bees.queen, bees.cell_age) = (:in_cells(cells, 1), 0) }
+  if loss is some(viability) { bees.succession = :emergency_cells(viability, 1) }
   if not bees.is_alive() { bees.lose_cells() }
   bees.weather = tomorrow
   bees.was_opened = false
@@ -74,9 +77,9 @@ pub fn pass(
 }
 
 pub spec fn will_have_queen(evening: Colony) -> Bool {
-  match evening.queen {
-    :laying => true
-    :in_cells(:living, age) => age == 6 and not evening.was_opened
+  match evening.succession {
+    :queen_only | :swarm_cells(_) => true
+    :emergency_cells(:living, age) => age == 6 and not evening.was_opened
     else => evening.has_cage
   }
 }
@@ -98,25 +101,32 @@ pub fn eggs_hatched(bees: Colony, rules: Rules) -> Size {
   eggs
 }
 
-// A whole day of crowding starts swarm cells, and the bees tear them down if it eases. Once a queen
-// is piping, it's too late for that.
-pub fn next_cell_age(morning: Colony, evening: Colony) -> CellAge {
-  age = evening.cell_age
-  if age == colony.swarming_age or not evening.has_queen() { return 0 }
-  if age == colony.piping_age { return age + 1 }
-  is_tended = age == 0 or morning.count(:rearing) >= colony.fewest_rearers
-  if morning.is_crowded() and evening.is_crowded() and is_tended { age + 1 } else { 0 }
+pub fn next_succession(morning: Colony, evening: Colony) -> Succession {
+  if evening.has_cage and evening.accepts_queen() { return :queen_only }
+  match evening.succession {
+    // A whole day of crowding starts swarm cells, and the bees tear them down if it eases. Once a
+    // queen is piping, it's too late for that.
+    :queen_only if stayed_crowded(morning, evening) => :swarm_cells(1)
+    :swarm_cells(age) if age == colony.swarming_age => :queen_only
+    :swarm_cells(age) if age == colony.piping_age => :swarm_cells(age + 1)
+    :swarm_cells(age) if stayed_crowded(morning, evening) and has_enough_rearers(morning) =>
+      :swarm_cells(age + 1)
+    :queen_only | :swarm_cells(_) => :queen_only
+
+    // Emergency cells age whether or not it's crowded, but a chill holds them back.
+    :emergency_cells(_, _) if evening.was_opened => evening.succession
+    :emergency_cells(viability, age) if age < colony.last_emergency_age =>
+      :emergency_cells(viability, age + 1)
+    :emergency_cells(:living, _) => :queen_only
+    :emergency_cells(:dead, _) | :no_queen_or_cells => :no_queen_or_cells
+  }
 }
 
-fn next_queen(evening: Colony) -> Queen {
-  if evening.has_cage and evening.accepts_queen() { return :laying }
-
-  // Emergency cells age whether or not it's crowded, but a chill holds them back.
-  :in_cells(cells, age) = evening.queen else return evening.queen
-  if evening.was_opened { return evening.queen }
-  if age < colony.last_emergency_age { return :in_cells(cells, age + 1) }
-  if cells == :living { :laying } else { :gone }
+fn stayed_crowded(morning: Colony, evening: Colony) -> Bool {
+  morning.is_crowded() and evening.is_crowded()
 }
+
+fn has_enough_rearers(bees: Colony) -> Bool { bees.count(:rearing) >= colony.fewest_rearers }
 
 // Returns how many workers starve, which is half of those who go without.
 fn eat(edit bees: Colony) -> Size {

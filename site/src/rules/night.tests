@@ -39,13 +39,14 @@ test "a small starving colony dies out, and stays dead" {
 }
 
 test "a swarm takes the older half of the workers" {
-  (bees, outcome) = overnight(Colony { ..Example.swarming.colony(), cell_age: 4 })
+  (bees, outcome) = overnight(Colony { ..Example.swarming.colony(), succession: :swarm_cells(4) })
   expect outcome.has_swarmed
-  expect (bees.workers.size, bees.eggs_per_day, bees.cell_age) == (60 + 10, 6, 0)
+  expect (bees.workers.size, bees.eggs_per_day, bees.succession) == (60 + 10, 6, :queen_only)
 }
 
 test "a colony that starves with ripe queen cells loses them, and doesn't swarm" {
   last_few = Example.hungry.colony(size: 32)
-  (bees, outcome) = overnight(Colony { ..last_few, weather: downpour, cell_age: each(3, 4) })
-  expect not bees.is_alive() and bees.cell_age == 0 and not outcome.has_swarmed
+  (bees, outcome) =
+    overnight(Colony { ..last_few, weather: downpour, succession: :swarm_cells(each(3, 4)) })
+  expect not bees.is_alive() and bees.succession == :queen_only and not outcome.has_swarmed
 }

@@ -61,7 +61,7 @@ pub type Season {
   claim every kept in @hives { kept.recordings.size == @day }
   // An older season has no spare queen, and never loses one.
   claim if @rules is :first | :second {
-    not @has_spare_queen and every kept in @hives { kept.bees.queen == :laying }
+    not @has_spare_queen and every kept in @hives { colony.is_queenright(kept.bees) }
   }
 
 // Each season has one prolific queen, one light larder and one sun trap, and they may fall to any
@@ -178,7 +178,7 @@ pub fn Season.play(edit self, move: Move) {
   claim if move == :end_day and not old @is_over() {
     every name: Name {
       not @hive(name).bees.is_alive()
-        or (@hive(name).bees.queen == :laying)
+        or colony.is_queenright(@hive(name).bees)
           == (night.will_have_queen(old @hive(name).bees)
             and losses.on_night(@seed, @rules, Int(name), @day) is none)
     }

@@ -158,7 +158,8 @@ fn fingerprint(rules: Rules) -> Text {
   for seed in u32(0)..100 {
     for kept in Diary { seed, rules, moves: restless_season(seed, rules: rules) }.replay().hives {
       for bees in kept.recordings.map(day => day.morning) + [kept.bees] {
-        told += "{bees.workers.size} {bees.stores} {bees.temperature()} {bees.cell_age}"
+        swarm_cell_age = if bees.succession is :swarm_cells(age) { Int(age) } else { 0 }
+        told += "{bees.workers.size} {bees.stores} {bees.temperature()} {swarm_cell_age}"
         for job in Job.all {
           // The earliest fingerprints were taken before there were searchers.
           if job != :searching or bees.count(job) > 0 { told += " {bees.count(job)}" }

@@ -23,19 +23,25 @@ pub fn cells_keep_their_secret(
 
     one.receive(care)
     other.receive(care)
+
+    // Both colonies need the same jobs done. Saying so saves the prover a long search.
+    prove identical(one.workers, other.workers)
   }
 
   outcome = pass(edit one, morning, tomorrow, rules)
   other_outcome = pass(edit other, twin, tomorrow, rules)
-  proof_only(outcome == other_outcome and (are_twins(one, other) or one.queen is :in_cells(_, 5)))
+  proof_only(
+    outcome == other_outcome and (are_twins(one, other) or one.succession is :emergency_cells(_, 5))
+  )
 }
 
 // The two differ at most in whether their cells are alive, and those are too young to toot.
 pub spec fn are_twins(one: Colony, other: Colony) -> Bool {
-  identical(one, Colony { ..other, queen: one.queen }) and match (one.queen, other.queen) {
-    (:in_cells(_, age), :in_cells(_, other_age)) => age == other_age and age < 5
-    (queen, other_queen) => queen == other_queen
-  }
+  identical(one, Colony { ..other, succession: one.succession })
+    and match (one.succession, other.succession) {
+      (:emergency_cells(_, age), :emergency_cells(_, other_age)) => age == other_age and age < 5
+      else => one.succession == other.succession
+    }
 }
 
 pub proof fn twins_sound_alike(one: Colony, other: Colony) {

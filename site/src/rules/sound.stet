@@ -80,8 +80,7 @@ pub proof fn layers_are_honest(bees: Colony) {
   claim (heard.voices(:searching) > 0) == any bee in bees.workers { bee.job == :searching }
   claim (heard.voices(:piping) > 0)
     == (bees.workers.size > 0
-      and ((bees.queen == :laying and bees.cell_age >= 3)
-        or bees.queen is :in_cells(:living, 5 | 6)))
+      and bees.succession is :swarm_cells(3 | 4) | :emergency_cells(:living, 5 | 6))
 }
 
 // A hive with no living bee makes no sound, whatever has been left in it.

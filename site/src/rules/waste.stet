@@ -1,4 +1,5 @@
 // When the keeper is asked before a deed, since it may throw away something that she's short of.
+import ./colony { Colony }
 import ./night
 import ./season { Deed, Name, Season }
 import ./weather { Weather }
@@ -8,8 +9,9 @@ pub type Warning = takes_no_syrup | would_kill_her | might_kill_her | holds_next
 // What she's told before that deed, or none if it's done at once.
 pub fn warning(now: Season, name: Name, deed: Deed) -> Warning? {
   spec asked_about = now.hive(name).bees
-  spec is_secret = asked_about.queen is :in_cells(_, age) and age < 5 and not has_looked(now, name)
-  spec kills = asked_about.queen is :laying | :in_cells(:living, _)
+  spec is_secret =
+    asked_about.succession is :emergency_cells(_, age) and age < 5 and not has_looked(now, name)
+  spec kills = has_queen_or_heir(asked_about)
 
   claim (result == :takes_no_syrup)
     == (deed == :feed and asked_about.stores >= 5 * asked_about.workers.size)
@@ -18,18 +20,20 @@ pub fn warning(now: Season, name: Name, deed: Deed) -> Warning? {
   claim (result == :holds_next_queen)
     == (deed == :cut_cells
       and asked_about.was_opened
-      and asked_about.queen is :in_cells(:living, _))
+      and asked_about.succession is :emergency_cells(:living, _))
 
   bees = now.hive(name).bees
   match deed {
     :feed if not bees.takes_syrup() => :takes_no_syrup
 
     // Living cells and dead get the same question, or it would tell them apart without a look.
-    :give_queen if bees.has_young_cells() and not has_seen_cells(now, name) => :might_kill_her
+    :give_queen if bees.has_young_emergency_cells() and not has_seen_cells(now, name) =>
+      :might_kill_her
     :give_queen if not bees.accepts_queen() => :would_kill_her
 
     // A shut hive's cells can't be cut, and a warning there would give them away.
-    :cut_cells if bees.was_opened and bees.queen is :in_cells(:living, _) => :holds_next_queen
+    :cut_cells if bees.was_opened and bees.succession is :emergency_cells(:living, _) =>
+      :holds_next_queen
     else => none
   }
 }
@@ -38,7 +42,8 @@ pub fn warning(now: Season, name: Name, deed: Deed) -> Warning? {
 fn has_seen_cells(now: Season, name: Name) -> Bool {
   hive = now.hive(name)
   for day, recording in hive.recordings {
-    if recording.morning.queen is :in_cells(_, _) and now.visit(day, name).deeds.has(:open) {
+    if recording.morning.succession is :emergency_cells(_, _)
+        and now.visit(day, name).deeds.has(:open) {
       return true
     }
   }
@@ -49,8 +54,12 @@ fn has_seen_cells(now: Season, name: Name) -> Bool {
 // She has had the roof off today, or on a day when the hive had emergency cells.
 spec fn has_looked(now: Season, name: Name) -> Bool {
   now.hive(name).bees.was_opened or any day, recording in now.hive(name).recordings {
-    recording.morning.queen is :in_cells(_, _) and now.visit(day, name).deeds.has(:open)
+    recording.morning.succession is :emergency_cells(_, _) and now.visit(day, name).deeds.has(:open)
   }
+}
+
+spec fn has_queen_or_heir(bees: Colony) -> Bool {
+  colony.is_queenright(bees) or bees.succession is :emergency_cells(:living, _)
 }
 
 // The rest proves what the warnings are for, and the page never calls it.
@@ -73,8 +82,8 @@ pub fn an_unasked_queen_is_accepted(now: Season, name: Name, tomorrow: Weather) 
   var bees = copy given.hive(name).bees
   _ = night.pass(edit bees, given.hive(name).this_morning, tomorrow, now.rules)
   proof_only(
-    now.hive(name).bees.queen is not :laying | :in_cells(:living, _)
-      and (bees.queen == :laying or not bees.is_alive())
+    not has_queen_or_heir(now.hive(name).bees)
+      and (colony.is_queenright(bees) or not bees.is_alive())
   )
 }
 
@@ -87,8 +96,8 @@ pub fn an_unasked_deed_spares_living_cells(now: Season, name: Name, deed: Deed) 
   done.play(:tend(name, deed))
   proof_only(
     Name.all.all(kept => {
-      before = now.hive(kept).bees.queen
-      before is not :in_cells(:living, _) or done.hive(kept).bees.queen == before
+      before = now.hive(kept).bees.succession
+      before is not :emergency_cells(:living, _) or done.hive(kept).bees.succession == before
     })
   )
 }

@@ -51,7 +51,7 @@ test "on a phone, a second tap at the top of Look inside leaves Clover its cells
   expect question(tab) == about_clover
 
   mornings = [3, 7, 8, 9, 10].map(day => left_alone(tab, day - 3).hive(:clover).bees)
-  expect mornings[0].queen == :in_cells(:living, 1)
+  expect mornings[0].succession == :emergency_cells(:living, 1)
   expect mornings.map(bees => Sound.of(bees).voices(:piping)) == [0, 0, 1, 1, 0]
   expect mornings.map(bees => bees.has_queen()) == [false, false, false, false, true]
   expect harvest.jars(left_alone(tab, 24)) == 7
@@ -91,7 +91,8 @@ test "it asks while the cells toot, even with the spare queen at the door" {
   for label in ["Look inside", cut] { tab.click(label) }
   expect question(tab) == about_clover
   tab.click("Do it anyway")
-  expect left_alone(tab, 1).hive(:clover).bees.queen == if has_spare { :laying } else { :gone }
+  expect left_alone(tab, 1).hive(:clover).bees.succession
+    == if has_spare { :queen_only } else { :no_queen_or_cells }
 }
 
 test "swarm cells under any rules, and dead cells, are cut at once" {

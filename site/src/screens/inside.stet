@@ -4,7 +4,7 @@ import widgets/dialog
 
 import ../game
 import ../pictures/comb { Comb }
-import ../rules/colony { Colony, Queen }
+import ../rules/colony { Colony, Succession }
 import ../rules/rulebook { Rules }
 import ../rules/season { Name }
 import ./care
@@ -14,21 +14,21 @@ import ./vocabulary { price_of_a_look }
 // Lifting the roof lets the heat out, so this tells how things stood before that.
 fn findings(morning: Colony, now: Colony, rules: Rules) -> Text {
   if not morning.is_alive() { return "There's nothing here but empty comb." }
-  price: Text = match now.queen {
-    :laying => price_of_a_look(rules).in_full
-    :in_cells(_, _) => "a day's foraging and holds its cells back a day"
-    :gone => "a day's foraging"
+  price: Text = match now.succession {
+    :queen_only | :swarm_cells(_) => price_of_a_look(rules).in_full
+    :emergency_cells(_, _) => "a day's foraging and holds its cells back a day"
+    :no_queen_or_cells => "a day's foraging"
   }
 
   "This morning the colony was {truth.diagnosis(morning)}. Now it's chilled, which costs {price}."
 }
 
-table advice(queen: Queen, were_cells_cut: Bool) -> Str {
-  :laying               | true  => "The queen cells are gone. A crowded colony will start new ones."
-  :laying               | false => ""
-  :in_cells(:living, _) | _     => "These cells hold its next queen. Cutting them out can doom the colony."
-  :in_cells(:dead, _)   | _     => "These cells will never hatch. Only a spare queen can save it."
-  :gone                 | _     => "It will build no more cells. Only a spare queen can save it."
+table advice(succession: Succession, were_cells_cut: Bool) -> Str {
+  :queen_only or :swarm_cells(_) | true  => "The queen cells are gone. A crowded colony will start new ones."
+  :queen_only or :swarm_cells(_) | false => ""
+  :emergency_cells(:living, _)   | _     => "These cells hold its next queen. Cutting them out can doom the colony."
+  :emergency_cells(:dead, _)     | _     => "These cells will never hatch. Only a spare queen can save it."
+  :no_queen_or_cells             | _     => "It will build no more cells. Only a spare queen can save it."
 }
 
 pub view Inside(name: Name) {
@@ -46,7 +46,7 @@ pub view Inside(name: Name) {
     </div>
     <footer>
       <p role="status">
-        if @bees.is_alive() { {advice(@bees.queen, @were_cells_cut)} }
+        if @bees.is_alive() { {advice(@bees.succession, @were_cells_cut)} }
       </p>
       if game.now.refusal(name, :cut_cells) is none {
         <CutButton name={name} is_advised={@bees.has_queen()}/>

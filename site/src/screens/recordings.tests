@@ -78,7 +78,7 @@ test "the truth beside a recording is of the bees who made it" {
     expect_to_play(tab, Colony {
       ..bees,
       workers: bees.workers.filter(bee => bee.job == :nursing),
-      cell_age: 0,
+      succession: :queen_only,
     })
   }
 }

@@ -19,7 +19,7 @@ pub fn diagnosis(bees: Colony) -> Text {
     troubles.push(if bees.is_crowded() { "crowded" } else { "filling up" })
   }
 
-  if bees.cell_age > 0 {
+  if bees.succession is :swarm_cells(_) {
     troubles.push(if bees.piping_queens() > 0 { "about to swarm" } else { "rearing queens" })
   }
 
@@ -27,11 +27,11 @@ pub fn diagnosis(bees: Colony) -> Text {
 }
 
 fn queen_and_cells(bees: Colony) -> Text {
-  match bees.queen {
-    :laying if bees.cell_age > 0 => "A queen, and living swarm cells."
-    :laying => "A queen, and no queen cells."
-    :in_cells(cells, _) => "No queen, and {cells.name} emergency cells."
-    :gone => "No queen, and no queen cells."
+  match bees.succession {
+    :queen_only => "A queen, and no queen cells."
+    :swarm_cells(_) => "A queen, and living swarm cells."
+    :emergency_cells(viability, _) => "No queen, and {viability.name} emergency cells."
+    :no_queen_or_cells => "No queen, and no queen cells."
   }
 }
 
