@@ -5,6 +5,7 @@ import test_tabs { BrowserTab, css, open_tab, wait }
 
 import ./audio/speaker { Clip, Speaker }
 import ./helpers { FakeSpeaker, hum_of, open_old_save_on_day, open_on_day, playing }
+import ./rules/fixtures { nights, usual_seed }
 import ./rules/rulebook
 import ./rules/season { Season }
 
@@ -32,9 +33,7 @@ type Gesture =
 data Player { tab: BrowserTab, asked: List<Move>, at: Name? = none }
 
 // On day 9 Bramble has queen cells, so there's a use for every deed.
-fn Player.new() -> Player {
-  Player { tab: open_on_day(9), asked: List.filled(8, Move.end_day) }
-}
+fn Player.new() -> Player { Player { tab: open_on_day(9), asked: nights(8) } }
 
 fn Player.press(self, way: Way, label: Str, shortcut: Str) {
   if way == :keyboard { @tab.press(shortcut) } else if @tab.is_enabled(label) { @tab.click(label) }
@@ -98,7 +97,7 @@ fn play_along(gestures: [Gesture]) {
 
     // This outlasts a night and the longest roar.
     wait(6s)
-    expected = Diary(helpers.seed, moves: player.asked).replay()
+    expected = Diary(usual_seed, moves: player.asked).replay()
     expect saved_season(player.tab) == expected
     hums: List<Clip> = if player.at is some(name) { [hum_of(expected.hive(name).bees)] } else { [] }
     expect playing() == hums
@@ -152,11 +151,11 @@ test "once the day has been ended, no control adds to it, and they all work agai
   expect not player.tab.is_visible("Do it anyway")
   player.press(way, "Look inside", "l")
   wait(1s)
-  expect saved_season(player.tab) == Diary(helpers.seed, moves: player.asked).replay()
+  expect saved_season(player.tab) == Diary(usual_seed, moves: player.asked).replay()
 
   for control in Control.all { player.make(:use(control, way)) }
   player.make(:look_inside(way, true))
-  expect saved_season(player.tab) == Diary(helpers.seed, moves: player.asked).replay()
+  expect saved_season(player.tab) == Diary(usual_seed, moves: player.asked).replay()
 }
 
 test "a tab that listens through the night loses nothing that another tab does" {
@@ -166,7 +165,7 @@ test "a tab that listens through the night loses nothing that another tab does" 
   for label in ["Listen to Alder", "Feed", "End the day"] { keeper.click(label) }
   listener.click("Listen to Bramble")
   wait(6s)
-  expected = Diary(helpers.seed, moves: [:tend(:alder, :feed), :end_day]).replay()
+  expected = Diary(usual_seed, moves: [:tend(:alder, :feed), :end_day]).replay()
   for name in Name.all {
     expect saved_season(listener).hive(name) == expected.hive(name)
   }

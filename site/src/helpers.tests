@@ -5,22 +5,16 @@ import test_tabs { BrowserTab, css, open_blank_tab, wait }
 import ./audio/score
 import ./audio/speaker { Clip, Speaker }
 import ./rules/colony { Colony }
+import ./rules/fixtures { nights, season_on, usual_seed }
 import ./rules/season { Diary, Move, Name }
 import ./rules/sound { Sound }
 
-// Left alone in this season, Alder starts hungry and first starves on day 5. Bramble is crowded on
-// day 6, rears queens from day 7, pipes from day 9 and swarms on day 10. Clover is
-// queenless on days 3 to 8, with living cells, and Alder from day 14, with dead ones.
-pub const seed: u32 = 5
-
 // Opens the page on the morning of a day, counting from 1, with nothing done so far.
-pub fn open_on_day(day: Int) -> BrowserTab { open_after(List.filled(day - 1, Move.end_day)) }
+pub fn open_on_day(day: Int) -> BrowserTab { open_after(nights(day - 1)) }
 
-pub fn open_after(moves: [Move], season: u32 = seed) -> BrowserTab {
+pub fn open_after(moves: [Move], season: u32 = usual_seed) -> BrowserTab {
   open_save(json.encode(Diary(season, moves: moves)))
 }
-
-pub fn nights(count: Int) -> List<Move> { List.filled(count, Move.end_day) }
 
 // The same, from a save as the page wrote it under the first rules.
 pub fn open_old_save_on_day(day: Int) -> BrowserTab {
@@ -62,9 +56,7 @@ pub fn reload(tab: BrowserTab) {
 }
 
 // What's really in a hive when the page is opened on that day.
-pub fn colony_on_day(day: Int, name: Name) -> Colony {
-  Diary(seed, moves: List.filled(day - 1, Move.end_day)).replay().hive(name).bees
-}
+pub fn colony_on_day(day: Int, name: Name) -> Colony { season_on(day).hive(name).bees }
 
 pub fn hum_of(bees: Colony) -> Clip { :hum(score.all_notes(Sound.of(bees))) }
 

@@ -1,9 +1,5 @@
 import ./examples { Example }
-import ./jobs { Job }
-
-fn roll_call(bees: Colony) -> Text {
-  Job.all.filter(job => bees.count(job) > 0).map(job => "{bees.count(job)} {job.name}").join(", ")
-}
+import ./fixtures { roll_call }
 
 fn after(example: Example, care: Care) -> Colony {
   var bees = example.colony()

@@ -1,4 +1,5 @@
 import ./examples { Example }
+import ./fixtures { newborn }
 import ./rulebook
 
 fn wait_nights(edit hive: Hive, nights: Int) {
@@ -59,8 +60,6 @@ fn voices_by_day(hive: Hive, layer: sound.Layer) -> List<Int> {
   hive.recordings[1..].map(day => Int(Sound.of(day.morning).voices(layer)))
 }
 
-fn newborn(hive: Hive) -> Int { hive.bees.workers.count(worker => worker.age == 0) }
-
 test "emergency cells tick for six days, and only living ones toot and leave a queen" {
   viability = each(Viability.all)
   var hive = bereft(viability)
@@ -70,7 +69,7 @@ test "emergency cells tick for six days, and only living ones toot and leave a q
     == if viability == :living { [0, 0, 0, 0, 1, 1, 0] } else { [0, 0, 0, 0, 0, 0, 0] }
   expect voices_by_day(hive, :searching).count(voices => voices > 0)
     == if viability == :living { 6 } else { 7 }
-  expect newborn(hive) == if viability == :living { 10 } else { 0 }
+  expect newborn(hive.bees) == if viability == :living { 10 } else { 0 }
 }
 
 test "a look holds emergency cells back a day, even on their last" {
@@ -81,17 +80,17 @@ test "a look holds emergency cells back a day, even on their last" {
   wait_nights(edit hive, 6 - days_before)
   expect hive.bees.succession == :emergency_cells(:living, 6)
   wait_nights(edit hive, 1)
-  expect hive.bees.has_queen() and newborn(hive) == 0
+  expect hive.bees.has_queen() and newborn(hive.bees) == 0
 }
 
 test "the queen dies after the night's swarm and brood, and any swarm cells go with her" {
   age = each(0..=4)
   var hive = bereft(each(Viability.all), swarm_cell_age: age)
-  expect newborn(hive) == 10
+  expect newborn(hive.bees) == 10
   for _ in 0..6 {
     expect hive.bees.succession is not :swarm_cells(_)
     wait_nights(edit hive, 1)
-    expect newborn(hive) == 0
+    expect newborn(hive.bees) == 0
   }
 
   expect hive.bees.succession is not :swarm_cells(_)

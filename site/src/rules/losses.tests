@@ -1,24 +1,10 @@
 import random
 
 import ./colony { Colony }
+import ./fixtures { harvest_day, newborn, roll_call, season_on }
 import ./harvest
-import ./jobs { Job }
-import ./season { Deed, Diary, Move, Name, Season }
+import ./season { Deed, Name, Season }
 import ./sound { Layer, Sound }
-
-// Plays a season to its end. Each deed is done on its day, counting from 1.
-fn played(seed: u32, deeds: [(Int, Name, Deed)] = []) -> Season {
-  var moves = List<Move>()
-  for today in 1..=24 {
-    for (day, name, deed) in deeds {
-      if day == today { moves.push(:tend(name, deed)) }
-    }
-
-    moves.push(:end_day)
-  }
-
-  Diary(seed, moves: moves).replay()
-}
 
 fn morning(season: Season, name: Name, day: Int) -> Colony {
   season.hive(name).recordings[day - 1].morning
@@ -29,12 +15,6 @@ fn days_of(layer: Layer, season: Season, name: Name) -> List<Int> {
 }
 
 fn days(from: Int, to: Int) -> List<Int> { List.filled_by(to - from + 1, at => from + at) }
-
-fn newborn(bees: Colony) -> Int { bees.workers.count(worker => worker.age == 0) }
-
-fn roll_call(bees: Colony) -> Text {
-  Job.all.filter(job => bees.count(job) > 0).map(job => "{bees.count(job)} {job.name}").join(", ")
-}
 
 fn losses_in(seed: u32, rules: Rules) -> List<(Int, Name, Viability)> {
   days(1, 24).flat_map(
@@ -63,7 +43,7 @@ test "the losses change neither the weather nor the starting colonies" (seed: u3
 }
 
 test "in season 5, Clover rears a new queen by itself" {
-  season = played(5)
+  season = season_on(harvest_day)
   expect roll_call(morning(season, :clover, 3))
     == "8 guarding, 12 rearing, 2 dancing, 49 foraging, 71 searching"
   expect Sound.of(morning(season, :clover, 3)).voices(:searching) == 8
@@ -76,14 +56,14 @@ test "in season 5, Clover rears a new queen by itself" {
 }
 
 test "a look inside Clover puts off its toots and its queen by a day" {
-  season = played(5, deeds: [(3, :clover, :open)])
+  season = season_on(harvest_day, deeds: [(3, :clover, :open)])
   expect days_of(:piping, season, :clover) == [8, 9]
   expect days_of(:searching, season, :clover) == days(3, 9)
   expect morning(season, :clover, 10).has_queen()
 }
 
 test "Alder's dead cells tick for six days and never toot, and it moans to the end" {
-  season = played(5, deeds: [(17, :alder, :feed)])
+  season = season_on(harvest_day, deeds: [(17, :alder, :feed)])
   expect days_of(:searching, season, :alder) == days(14, 24)
   expect days_of(:rearing, season, :alder) == days(14, 19)
   expect days_of(:piping, season, :alder).is_empty()
@@ -92,13 +72,13 @@ test "Alder's dead cells tick for six days and never toot, and it moans to the e
 }
 
 test "a colony whose cells are cut out moans without ticking, and never raises a queen" {
-  season = played(5, deeds: [(3, :clover, :open), (3, :clover, :cut_cells)])
+  season = season_on(harvest_day, deeds: [(3, :clover, :open), (3, :clover, :cut_cells)])
   expect days_of(:rearing, season, :clover) == [3] and days_of(:searching, season, :clover).has(4)
   expect not days(3, 24).any(day => morning(season, :clover, day).has_queen())
 }
 
 test "a queen who dies on the eve of a swarm calls it off" {
-  season = played(4)
+  season = season_on(harvest_day, seed: 4)
   expect morning(season, :clover, 12).succession == :swarm_cells(3)
     and days_of(:piping, season, :clover).has(12)
   (bees, heard) = (morning(season, :clover, 13), Sound.of(morning(season, :clover, 13)))
@@ -108,14 +88,14 @@ test "a queen who dies on the eve of a swarm calls it off" {
 }
 
 test "a colony can swarm and then lose its queen in one night" {
-  season = played(10)
+  season = season_on(harvest_day, seed: 10)
   bees = morning(season, :clover, 12)
   expect season.hive(:clover).recordings[10].outcome.has_swarmed
   expect (bees.workers.size, newborn(bees), bees.count(:searching)) == (112, 14, 56)
 }
 
 test "a queenless colony dwindles to nothing, with food to spare" {
-  season = played(20)
+  season = season_on(harvest_day, seed: 20)
   expect days_of(:searching, season, :clover) == days(3, 22)
   expect morning(season, :clover, 22).workers.size == 9
   expect Sound.of(morning(season, :clover, 22)).voices(:searching) == 1
@@ -124,7 +104,7 @@ test "a queenless colony dwindles to nothing, with food to spare" {
 }
 
 test "Alder accepts the spare queen in place of its dead cells" {
-  season = played(5, deeds: [(14, :alder, :give_queen)])
+  season = season_on(harvest_day, deeds: [(14, :alder, :give_queen)])
   bees = morning(season, :alder, 15)
   expect (bees.has_queen(), bees.workers.size, bees.count(:nursing)) == (true, 100, 35)
   expect days_of(:searching, season, :alder) == [14] and days_of(:rearing, season, :alder) == [14]
@@ -134,7 +114,8 @@ test "Alder accepts the spare queen in place of its dead cells" {
 
 test "a colony with living cells kills the spare, as does one with a queen, even on her last night" {
   (day, name) = each((3, Name.clover), (8, Name.clover), (1, Name.bramble), (13, Name.alder))
-  (season, alone) = (played(5, deeds: [(day, name, :give_queen)]), played(5))
+  (season, alone) =
+    (season_on(harvest_day, deeds: [(day, name, :give_queen)]), season_on(harvest_day))
   expect Name.all.all(each_name => season.hive(each_name) == alone.hive(each_name))
   expect not season.has_spare_queen
 }
@@ -145,18 +126,17 @@ test "a colony whose living cells are cut out accepts her, whichever was done fi
     [:open, :give_queen, :cut_cells],
     [:open, :cut_cells, :give_queen],
   )
-  season = played(5, deeds: order.map(deed => (3, Name.clover, deed)))
+  season = season_on(harvest_day, deeds: order.map(deed => (3, Name.clover, deed)))
   expect morning(season, :clover, 4).has_queen() and morning(season, :clover, 5).workers.size == 134
 }
 
 test "a colony accepts her after its dead cells have gone" {
-  season = played(20, deeds: [(12, :clover, :give_queen)])
+  season = season_on(harvest_day, seed: 20, deeds: [(12, :clover, :give_queen)])
   expect days_of(:searching, season, :clover) == days(3, 12)
 }
 
 test "there's one spare queen, for a living hive, and none in an older season" {
-  expect Diary(20, moves: List.filled(22, Move.end_day)).replay().refusal(:clover, :give_queen)
-    == :no_bees
+  expect season_on(23, seed: 20).refusal(:clover, :give_queen) == :no_bees
   var season = Season(5, :third)
   season.play(:tend(:bramble, :give_queen))
   expect not season.hive(:bramble).bees.was_opened
@@ -199,7 +179,7 @@ fn restless_deeds(seed: u32) -> List<(Int, Name, Deed)> {
 test "whatever the keeper does, queens come and go as a plain model says, and it's heard" {
   set_time_limit(120s)
   seed = each(0..210)
-  season = played(u32(seed), deeds: restless_deeds(u32(seed)))
+  season = season_on(harvest_day, seed: u32(seed), deeds: restless_deeds(u32(seed)))
   for name in Name.all {
     var model = Model {}
     mornings = season.hive(name).recordings.map(day => day.morning) + [season.hive(name).bees]

@@ -1,17 +1,18 @@
 import codec
 import sha256
 
+import ./fixtures { newborn, nights, restless_season, season_on, usual_seed }
 import ./jobs { Job }
 import ./sound { Layer, Sound }
 import ./waste
 
-fn after(moves: [Move], seed: u32 = 5) -> Season { Diary(seed, moves: moves).replay() }
+fn after(moves: [Move], seed: u32 = usual_seed) -> Season { Diary(seed, moves: moves).replay() }
 
 fn is_only_listening(move: Move) -> Bool { move is :tend(_, :listen | :knock) }
 
 // Ends the day after each of these, and then plays out the season.
 fn spread_over_a_season(days: [List<Move>]) -> List<Move> {
-  days.flat_map(moves => moves + [Move.end_day]) + List.filled(season_days, Move.end_day)
+  days.flat_map(moves => moves + [Move.end_day]) + nights(season_days)
 }
 
 test "a season turns out the same with every listen and knock left out" (
@@ -136,22 +137,6 @@ test "on any morning, hunger, heat and queen cells can each be heard, and no tro
   }
 }
 
-// Up to five deeds a day, at any hive. About one in seven is a look inside.
-fn restless_season(seed: u32, rules: Rules = rulebook.newest) -> List<Move> {
-  deeds = Deed.all.filter(deed => deed != :give_queen or rules.has_losses())
-  var rng = random.new(seed)
-  var moves = List<Move>()
-  for _ in 0..season_days {
-    for _ in 0..rng.below(6) {
-      moves.push(:tend(Name.all[rng.below(Name.all.size)], deeds[rng.below(deeds.size)]))
-    }
-
-    moves.push(:end_day)
-  }
-
-  moves
-}
-
 // Sums up every morning of every hive in a hundred seasons.
 fn fingerprint(rules: Rules) -> Text {
   var told = ""
@@ -193,8 +178,6 @@ test "a save is read with the rules that it names, and not at all if they're unk
   expect json.try_decode<Diary>(`{"seed":5,"rules":` + unknown + "}") is none
 }
 
-fn newborn(bees: Colony) -> Int { bees.workers.count(worker => worker.age == 0) }
-
 // How many hatch in a hive that's left alone until that day, and how many workers it then has.
 fn brood_and_workers(
   name: Name,
@@ -202,13 +185,13 @@ fn brood_and_workers(
   deeds: [Deed],
   rules: Rules = rulebook.newest,
 ) -> (Int, Int) {
-  moves = List.filled(day - 1, Move.end_day) + deeds.map(deed => Move.tend(name, deed))
-  bees = Diary { seed: 5, rules, moves: moves + [Move.end_day] }.replay().hive(name).bees
+  bees =
+    season_on(day + 1, rules: rules, deeds: deeds.map(deed => (day, name, deed))).hive(name).bees
   (newborn(bees), bees.workers.size)
 }
 
 test "a look inside costs brood in a hive that's too hot and has nothing to gather" {
-  alder = after(List.filled(12, Move.end_day)).hive(:alder).bees
+  alder = season_on(13).hive(:alder).bees
   expect (alder.workers.size, alder.temperature(), alder.eggs_per_day) == (96, 37, 9)
   expect brood_and_workers(:alder, 13, []) == (4, 100)
   expect brood_and_workers(:alder, 13, [:open]) == (2, 98)

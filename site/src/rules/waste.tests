@@ -1,15 +1,7 @@
-// The warning about the queen on a day of season 5, after a look inside on each of `looks`.
-fn about_queen(name: Name, today: Int, looks: [(Int, Name)] = []) -> Warning? {
-  var now = Season(5, :third)
-  for day in 1..=today {
-    for (looked_on, looked_at) in looks {
-      if looked_on == day { now.play(:tend(looked_at, :open)) }
-    }
+import ./fixtures { season_on }
 
-    if day < today { now.play(:end_day) }
-  }
-
-  warning(now, name, :give_queen)
+fn about_queen(name: Name, today: Int, deeds: [(Int, Name, Deed)] = []) -> Warning? {
+  warning(season_on(today, deeds: deeds), name, :give_queen)
 }
 
 // Clover's living cells come on day 3, and Alder's dead ones on day 14.
@@ -27,11 +19,11 @@ test "living cells and dead get one warning for four days, and then the truth" {
 
 test "once she has looked at the cells, that day or earlier, she's told the truth" {
   days_since = each(0..4)
-  expect about_queen(:clover, 3 + days_since, looks: [(3, :clover)]) == :would_kill_her
-  expect about_queen(:alder, 14 + days_since, looks: [(14, :alder)]) is none
+  expect about_queen(:clover, 3 + days_since, deeds: [(3, :clover, :open)]) == :would_kill_her
+  expect about_queen(:alder, 14 + days_since, deeds: [(14, :alder, :open)]) is none
 }
 
 test "a look before the cells were built, or at another hive's, tells nothing" {
-  looks: List<(Int, Name)> = [(3, :clover), (13, :alder), (14, :bramble)]
-  expect about_queen(:alder, each(14, 15), looks: looks) == :might_kill_her
+  looks: List<(Int, Name, Deed)> = [(3, :clover, :open), (13, :alder, :open), (14, :bramble, :open)]
+  expect about_queen(:alder, each(14, 15), deeds: looks) == :might_kill_her
 }

@@ -1,6 +1,7 @@
 import test_tabs { css, open_tab, wait }
 
-import ../helpers { end_day, nights, open_after, open_on_day }
+import ../helpers { end_day, open_after, open_on_day }
+import ../rules/fixtures { nights }
 
 with test_tabs
 

@@ -3,7 +3,8 @@ import json
 import test_tabs { BrowserTab, css, open_tab, wait }
 
 import ../audio/speaker { Speaker }
-import ../helpers { FakeSpeaker, hum_of, nights, open_after, open_on_day, playing, question, save }
+import ../helpers { FakeSpeaker, hum_of, open_after, open_on_day, playing, question, save }
+import ../rules/fixtures { nights }
 import ../rules/colony { Colony }
 import ../rules/harvest
 import ../rules/season { Diary, Move, Name }

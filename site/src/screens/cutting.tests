@@ -3,7 +3,8 @@ import json
 import test_tabs { BrowserTab, css, open_blank_tab, open_tab, wait }
 
 import ../audio/speaker { Speaker }
-import ../helpers { FakeSpeaker, nights, open_on_day, question, save }
+import ../helpers { FakeSpeaker, open_on_day, question, save }
+import ../rules/fixtures { nights }
 import ../rules/harvest
 import ../rules/season { Diary, Move, Name, Season }
 import ../rules/sound { Sound }

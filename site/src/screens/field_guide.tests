@@ -2,7 +2,8 @@ import json
 import test_tabs { css, open_tab }
 
 import ../audio/speaker { Speaker }
-import ../helpers { FakeSpeaker, nights, open_after, playing }
+import ../helpers { FakeSpeaker, open_after, playing }
+import ../rules/fixtures { nights }
 import ../rules/season { Diary }
 
 with test_tabs, Speaker = FakeSpeaker {}

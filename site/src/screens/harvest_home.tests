@@ -2,9 +2,10 @@ import test_tabs { BrowserTab, css, role }
 
 import ../audio/speaker { Speaker }
 import ../helpers {
-  FakeSpeaker, end_day, nights, open_after, open_lossless_save_on_day, open_old_save_on_day,
-  open_on_day, playing,
+  FakeSpeaker, end_day, open_after, open_lossless_save_on_day, open_old_save_on_day, open_on_day,
+  playing,
 }
+import ../rules/fixtures { harvest_day, moves_until, nights }
 import ../rules/season { Deed, Move }
 
 with test_tabs, Speaker = FakeSpeaker {}
@@ -205,13 +206,7 @@ test "the verdict tells keeping by ear from a look, a lost queen and a swarm" {
       "Nobody starved, but a swarm got away. Replay the days before it, and listen for the growl.",
     ),
   )
-  var moves = List<Move>()
-  for today in 1..=24 {
-    moves += deeds.filter(deed => deed.0 == today).map(deed => Move.tend(deed.1, deed.2))
-      + nights(1)
-  }
-
-  tab = open_after(moves, season: 55)
+  tab = open_after(moves_until(harvest_day, deeds), season: 55)
   expect tab.is_visible("{jars} jars of honey") and tab.texts(css(".verdict")) == [expected]
   expect tab.is_visible("Left alone, these bees would have given 9.")
 }

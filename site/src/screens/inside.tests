@@ -2,6 +2,7 @@ import test_tabs { BrowserTab, css, open_tab, role, wait }
 
 import ../audio/speaker { Speaker }
 import ../helpers { FakeSpeaker, end_day, open_after, open_old_save_on_day, open_on_day }
+import ../rules/fixtures { nights }
 import ../rules/season { Move }
 
 with test_tabs, Speaker = FakeSpeaker {}
@@ -139,7 +140,7 @@ test "the keeper is warned off living emergency cells, and isn't promised new on
 
 test "a dead hive shows no queen, and no advice" {
   look: List<Move> = [:tend(:alder, :open), :end_day]
-  tab = open_after(if each(true, false) { look + look + look + look } else { helpers.nights(23) })
+  tab = open_after(if each(true, false) { look + look + look + look } else { nights(23) })
   for label in ["Listen to Alder", "Look inside"] { tab.click(label) }
   expect succession(tab) == ("", [0, 0, 0, 0]) and not tab.has_text(role(:dialog), "queen")
 }

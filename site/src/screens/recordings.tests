@@ -4,6 +4,7 @@ import test_tabs { BrowserTab, css, wait }
 
 import ../audio/speaker { Clip, Speaker }
 import ../helpers { FakeSpeaker, colony_on_day, end_day, hum_of, open_after, open_on_day, playing }
+import ../rules/fixtures { nights, usual_seed }
 import ../rules/jobs { Job }
 import ../rules/season { Deed, Diary, Move }
 
@@ -87,7 +88,7 @@ test "each recording has the roar of its own morning" {
   moves: List<Move> = [
     :tend(:alder, :feed), :tend(:alder, :knock), :end_day, :tend(:alder, :knock), :end_day,
   ]
-  alder = Diary(helpers.seed, moves: moves).replay().hive(:alder)
+  alder = Diary(usual_seed, moves: moves).replay().hive(:alder)
   tab = open_after(moves)
   tab.click("Recordings")
 
@@ -205,11 +206,7 @@ test "a knock and a mark belong to their own day and hive" {
 
 // This is what a tab finds when it wakes, or is gone back to, after play went on in another.
 fn find_season(tab: BrowserTab, days_ended: Size) {
-  tab.store(
-    :local,
-    "diary",
-    json.encode(Diary(helpers.seed, moves: List.filled(days_ended, Move.end_day))),
-  )
+  tab.store(:local, "diary", json.encode(Diary(usual_seed, moves: nights(days_ended))))
 }
 
 test "the recordings are still there after another tab has begun a shorter season" {
@@ -288,7 +285,7 @@ fn impressions(tab: BrowserTab) -> (List<Clip>, List<Int>, Text?, List<Text>) {
 test "whatever was done and in whatever order, a recording is what an early riser would have heard" {
   set_time_limit(120s)
   (name, day) = each((Name.alder, 1), (Name.alder, 17), (Name.bramble, 10))
-  before = List.filled(day - 1, Move.end_day)
+  before = nights(day - 1)
   tab = open_after(before)
   for label in ["Listen to {name.label}", "Knock once"] { tab.click(label) }
   at_dawn = impressions(tab)
@@ -298,7 +295,7 @@ test "whatever was done and in whatever order, a recording is what an early rise
   drawn = List.filled_by(2, _ => rng.sample(Deed.all, Deed.all.size))
   for deeds in drawn + drawn.map(order => order.reversed()) {
     moves = before + deeds.map(deed => Move.tend(name, deed)) + [Move.end_day]
-    tab.store(:local, "diary", json.encode(Diary(helpers.seed, moves: moves)))
+    tab.store(:local, "diary", json.encode(Diary(usual_seed, moves: moves)))
     for label in ["Recordings", "{name.label}, day {day}"] { tab.click(label) }
     tab.click(css(".knock button"))
     expect impressions(tab) == at_dawn

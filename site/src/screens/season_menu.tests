@@ -3,7 +3,8 @@ import json
 import test_tabs { BrowserTab, open_tab }
 
 import ../audio/speaker { Speaker }
-import ../helpers { FakeSpeaker, end_day, nights, open_on_day, question, save }
+import ../helpers { FakeSpeaker, end_day, open_on_day, question, save }
+import ../rules/fixtures { nights, usual_seed }
 import ../rules/season { Diary }
 
 with test_tabs, Speaker = FakeSpeaker {}
@@ -56,11 +57,11 @@ test "a yes still counts if another tab has only played on, whether or not this 
   choice = each(Choice.skip, Choice.try_again)
   tab = open_on_day(20)
   ask(tab, choice)
-  played_on = Diary(helpers.seed, moves: nights(20))
+  played_on = Diary(usual_seed, moves: nights(20))
   tab.store(:local, "diary", json.encode(played_on), is_heard: each(true, false))
   tab.click(choice.yes)
   saved = json.decode<Diary>(save(tab))
-  expect saved.seed == helpers.seed and saved.moves == nights(if choice == :skip { 24 } else { 0 })
+  expect saved.seed == usual_seed and saved.moves == nights(if choice == :skip { 24 } else { 0 })
   expect tab.is_visible(if choice == :skip { "12 jars of honey" } else { "Day 1 of 24" })
 }
 
