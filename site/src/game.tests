@@ -1,10 +1,9 @@
 // Plays the page beside a plain list of what the player has asked for.
-import json
 import random
 import test_tabs { BrowserTab, css, open_tab, wait }
 
 import ./audio/speaker { Clip, Speaker }
-import ./helpers { FakeSpeaker, hum_of, open_old_save_on_day, open_on_day, playing }
+import ./helpers { FakeSpeaker, hum_of, open_on_day, playing, saved_season }
 import ./rules/fixtures { nights, usual_seed }
 import ./rules/rulebook
 import ./rules/season { Season }
@@ -85,10 +84,6 @@ const other_screens: List<Text> = [
   "Recordings", "Clover, day 3", "Play day by day", "Field guide", "Starving", "Piping queens",
   "Ear test", "Play a colony", "Hot", "Apiary",
 ]
-
-fn saved_season(tab: BrowserTab) -> Season {
-  json.decode<Diary>(tab.stored(:local, "diary") else "").replay()
-}
 
 fn play_along(gestures: [Gesture]) {
   var player = Player()
@@ -177,9 +172,9 @@ test "a first visit begins under the newest rules" {
   expect saved_season(tab).rules == rulebook.newest
 }
 
-test "an old season keeps its rules to the harvest, and the next one has the newest" {
+test "a season keeps the first rules to the harvest, and the next one has the newest" {
   set_time_limit(120s)
-  tab = open_old_save_on_day(13)
+  tab = open_on_day(13, rules: :first)
   for label in ["Listen to Alder", "Feed"] { tab.click(label) }
   helpers.reload(tab)
   for label in ["Season", "Skip to the harvest", "Leave them to it"] { tab.click(label) }

@@ -6,33 +6,65 @@ import ./audio/score
 import ./audio/speaker { Clip, Speaker }
 import ./rules/colony { Colony }
 import ./rules/fixtures { nights, season_on, usual_seed }
-import ./rules/season { Diary, Move, Name }
+import ./rules/rulebook { Rules }
+import ./rules/season { Diary, Move, Name, Season }
 import ./rules/sound { Sound }
 
-// Opens the page on the morning of a day, counting from 1, with nothing done so far.
-pub fn open_on_day(day: Int) -> BrowserTab { open_after(nights(day - 1)) }
-
-pub fn open_after(moves: [Move], season: u32 = usual_seed) -> BrowserTab {
-  open_save(json.encode(Diary(season, moves: moves)))
+// The save that those moves leave. Under older rules, it's as the page of that time wrote it.
+pub fn save_after(moves: [Move], seed: u32 = usual_seed, rules: Rules = rulebook.newest) -> Text {
+  if rules == rulebook.newest { return json.encode(Diary(seed, moves: moves)) }
+  named = if rules == :first { "" } else { `"rules":"` + rules.name + `",` }
+  `{"seed":`
+    + "{seed},"
+    + named
+    + `"moves":[`
+    + moves.map(move => json.encode(move)).join(",")
+    + "]}"
 }
 
-// The same, from a save as the page wrote it under the first rules.
-pub fn open_old_save_on_day(day: Int) -> BrowserTab {
-  open_save(`{"seed":5,"moves":[` + List.filled(day - 1, `"end_day"`).join(",") + "]}")
-}
+expect save_after(nights(2), rules: :first) == `{"seed":5,"moves":["end_day","end_day"]}`
+expect save_after(nights(1), rules: :second) == `{"seed":5,"rules":"second","moves":["end_day"]}`
 
-// And as it wrote it under the second, before queens could be lost.
-pub fn open_lossless_save_on_day(day: Int) -> BrowserTab {
-  open_save(
-    `{"seed":5,"rules":"second","moves":[` + List.filled(day - 1, `"end_day"`).join(",") + "]}"
-  )
-}
-
-pub fn open_save(text: Str) -> BrowserTab {
+// Opens the page on any saved text. A phone has a touch screen, so its tests run in Chromium.
+pub fn open_save(text: Str, is_phone: Bool = false) -> BrowserTab {
   tab = open_blank_tab()
-  tab.store(:local, "diary", text)
+  if is_phone {
+    tab.add_touch_screen()
+    tab.resize(390, 844)
+  }
+
+  put_save(tab, text)
   tab.visit("/")
   tab
+}
+
+pub fn open_after(moves: [Move], seed: u32 = usual_seed) -> BrowserTab {
+  open_save(save_after(moves, seed: seed))
+}
+
+// Opens the page on the morning of a day, counting from 1, with nothing done so far.
+pub fn open_on_day(
+  day: Int,
+  seed: u32 = usual_seed,
+  rules: Rules = rulebook.newest,
+  is_phone: Bool = false,
+) -> BrowserTab {
+  open_save(save_after(nights(day - 1), seed: seed, rules: rules), is_phone: is_phone)
+}
+
+// Saves as another tab would. A page that's frozen doesn't hear of it.
+pub fn put_save(tab: BrowserTab, text: Str, is_heard: Bool = true) {
+  tab.store(:local, "diary", text, is_heard: is_heard)
+}
+
+pub fn save(tab: BrowserTab) -> Text { tab.stored(:local, "diary") else panic("nothing is saved") }
+pub fn saved_diary(tab: BrowserTab) -> Diary { json.decode<Diary>(save(tab)) }
+
+// The saved season, after that many more nights with nothing done.
+pub fn saved_season(tab: BrowserTab, nights_later: Int = 0) -> Season {
+  var diary = saved_diary(tab)
+  diary.moves += nights(nights_later)
+  diary.replay()
 }
 
 pub fn end_day(tab: BrowserTab) {
@@ -41,7 +73,6 @@ pub fn end_day(tab: BrowserTab) {
 }
 
 pub fn question(tab: BrowserTab) -> Text? { tab.texts(css("dialog.confirm h2")).first() }
-pub fn save(tab: BrowserTab) -> Text { tab.stored(:local, "diary") else "" }
 
 // Says yes, if the page is asking whether to waste something.
 pub fn insist(tab: BrowserTab) {

@@ -1,7 +1,6 @@
 import test_tabs { css, open_tab, wait }
 
-import ../helpers { end_day, open_after, open_on_day }
-import ../rules/fixtures { nights }
+import ../helpers { end_day, open_on_day, put_save }
 
 with test_tabs
 
@@ -49,7 +48,7 @@ test "a swarm is in the news and in the tree for one morning" {
 
 test "a save that can't be read gives a fresh season" {
   tab = open_on_day(5)
-  tab.store(:local, "diary", "not a diary")
+  put_save(tab, "not a diary")
   tab.reload()
   expect tab.is_visible("Day 1 of 24")
 }
@@ -67,7 +66,7 @@ test "no news tells of a lost queen" {
 }
 
 test "a colony that dwindles to nothing is in the news for one morning, and isn't called starved" {
-  tab = open_after(nights(21), season: 20)
+  tab = open_on_day(22, seed: 20)
   for is_told in [false, true, false] {
     expect tab.texts(css(".news .danger")).filter(line => line.contains("Clover")).join(" ")
       == if is_told {

@@ -1,35 +1,29 @@
 // The questions that come before a jar or the queen is wasted.
-import json
 import test_tabs { BrowserTab, css, open_tab, wait }
 
 import ../audio/speaker { Speaker }
-import ../helpers { FakeSpeaker, hum_of, open_after, open_on_day, playing, question, save }
+import ../helpers {
+  FakeSpeaker, hum_of, open_after, open_on_day, open_save, playing, put_save, question, save,
+  save_after, saved_season,
+}
 import ../rules/fixtures { nights }
-import ../rules/colony { Colony }
 import ../rules/harvest
-import ../rules/season { Diary, Move, Name }
+import ../rules/rulebook { Rules }
+import ../rules/season { Move, Name }
 import ../rules/sound { Sound }
 
 with test_tabs, Speaker = FakeSpeaker {}
 
 const about_syrup = "Bramble won't take any syrup. Feed it anyway?"
 
-fn saved_bees(tab: BrowserTab, name: Name) -> Colony {
-  json.decode<Diary>(save(tab)).replay().hive(name).bees
-}
-
 fn size_and_meals(tab: BrowserTab, name: Name) -> (Int, Int) {
-  bees = saved_bees(tab, name)
+  bees = saved_season(tab).hive(name).bees
   (bees.workers.size, bees.stores)
-}
-
-fn open_on_first_day(rules: Str) -> BrowserTab {
-  helpers.open_save(`{"seed":5,"rules":"` + rules + `","moves":[]}`)
 }
 
 test "under any rules, Bramble is fed only after a yes, and Alder at once" {
   set_time_limit(120s)
-  tab = open_on_first_day(each("first", "second", "third"))
+  tab = open_on_day(1, rules: each(Rules.all))
   tab.click("Listen to Bramble")
   expect size_and_meals(tab, :bramble) == (142, 800)
   before = save(tab)
@@ -61,13 +55,13 @@ test "under any rules, Bramble is fed only after a yes, and Alder at once" {
 }
 
 test "Feed asks at just five days of food" {
-  tab = open_after(nights(5), season: 101)
+  tab = open_on_day(6, seed: 101)
   for key in ["2", "f"] { tab.press(key) }
   expect size_and_meals(tab, :bramble) == (155, 775) and question(tab) == about_syrup
 }
 
 test "Feed doesn't ask at one meal less" {
-  tab = open_after(nights(7), season: 59)
+  tab = open_on_day(8, seed: 59)
   tab.press("1")
   expect size_and_meals(tab, :alder) == (158, 789)
   tab.press("f")
@@ -126,9 +120,7 @@ test "Bramble gets the queen only after a yes, and then no hive asks about her" 
   }
 
   expect tab.count(css(".bramble .cage")) == 1 and tab.count(css(".cage")) == 1
-  var diary = json.decode<Diary>(save(tab))
-  diary.moves += nights(24)
-  expect harvest.jars(diary.replay()) == 12
+  expect harvest.jars(saved_season(tab, nights_later: 24)) == 12
 }
 
 test "Alder would kill her on its own queen's last day" {
@@ -155,7 +147,7 @@ test "Clover would kill her while it toots, and does unless its cells are then c
   }
 
   helpers.end_day(tab)
-  bees = saved_bees(tab, :clover)
+  bees = saved_season(tab).hive(:clover).bees
   expect bees.has_queen() == cuts and playing() == [hum_of(bees)]
   expect cuts or Sound.of(bees).voices(:searching) > 0 and Sound.of(bees).voices(:piping) > 0
 }
@@ -167,7 +159,7 @@ test "with its cells cut out first, Clover is given her at once" {
   tab.click("Give the queen")
   expect question(tab) is none
   helpers.end_day(tab)
-  expect saved_bees(tab, :clover).has_queen()
+  expect saved_season(tab).hive(:clover).bees.has_queen()
 }
 
 test "Alder is fed at once on day 17, and given the queen at once on day 20" {
@@ -175,12 +167,13 @@ test "Alder is fed at once on day 17, and given the queen at once on day 20" {
   for key in ["1", "f"] { tab.press(key) }
   expect question(tab) is none and tab.count(css(".alder .feeder")) == 1
   for _ in 17..20 { helpers.end_day(tab) }
-  heard = Sound.of(saved_bees(tab, :alder))
+  heard = Sound.of(saved_season(tab).hive(:alder).bees)
   expect heard.voices(:searching) > 0 and heard.voices(:rearing) == 0
   tab.press("q")
   expect question(tab) is none and tab.is_visible("You set the queen's cage at Alder's door.")
   helpers.end_day(tab)
-  expect saved_bees(tab, :alder).has_queen() and saved_bees(tab, :alder).workers.size == 62
+  alder = saved_season(tab).hive(:alder).bees
+  expect alder.has_queen() and alder.workers.size == 62
 }
 
 // Clover's cells are living, and Alder's dead.
@@ -196,7 +189,7 @@ test "the question doesn't tell living cells from dead, until she has looked ins
 }
 
 test "a save that holds a wasted jar and a wasted queen opens with no question, and they're gone" {
-  tab = helpers.open_save(
+  tab = open_save(
     `{"seed":5,"rules":"third","moves":[{"tend":["bramble","feed"]},{"tend":["bramble","give_queen"]}]}`
   )
   tab.press("1")
@@ -205,7 +198,7 @@ test "a save that holds a wasted jar and a wasted queen opens with no question, 
 }
 
 test "in an older season, Q asks nothing and does nothing" {
-  tab = open_on_first_day(each("first", "second"))
+  tab = open_on_day(1, rules: each(Rules.first, Rules.second))
   tab.press("2")
   before = (tab.screen(), save(tab))
   tab.press("q")
@@ -259,22 +252,22 @@ test "a yes goes by the save, even in a tab that wasn't told of its change" {
   tab = open_on_day(1)
   for key in ["2", "f"] { tab.press(key) }
   listen = Move.tend(:bramble, :listen)
-  saved = each(Diary(5, moves: [listen, :end_day]), Diary(6, moves: [listen]), Diary(5))
-  tab.store(:local, "diary", json.encode(saved), is_heard: false)
+  saved = each(save_after([listen, :end_day]), save_after([listen], seed: 6), save_after([]))
+  put_save(tab, saved, is_heard: false)
   expect_an_idle_yes(tab)
 }
 
 test "so does the question, where the tab still shows a hungry hive" {
   tab = open_on_day(1)
   tab.press("1")
-  tab.store(:local, "diary", json.encode(Diary(5, moves: nights(12))), is_heard: false)
+  put_save(tab, save_after(nights(12)), is_heard: false)
   tab.press("f")
   expect question(tab) == "Alder won't take any syrup. Feed it anyway?"
 }
 
 test "a question loses none of a season that can't be saved" {
   tab = open_on_day(1)
-  if each(true, false) { tab.store(:local, "diary", "not a diary") }
+  if each(true, false) { put_save(tab, "not a diary") }
   tab.set_storage_full(true)
   helpers.end_day(tab)
   for key in ["2", "f", "escape", "f"] { tab.press(key) }

@@ -1,9 +1,8 @@
 import test_tabs { BrowserTab, css, open_tab, wait }
 
 import ../audio/speaker { Speaker }
-import ../helpers {
-  FakeSpeaker, end_day, open_after, open_lossless_save_on_day, open_on_day, playing, question,
-}
+import ../helpers { FakeSpeaker, end_day, open_on_day, playing, question, save }
+import ../rules/rulebook { Rules }
 import ../rules/sound
 
 with test_tabs, Speaker = FakeSpeaker {}
@@ -152,16 +151,11 @@ test "two tabs share the one spare queen" {
 }
 
 test "an older season has no spare queen, and its key does nothing" {
-  tab = if each(true, false) {
-    open_lossless_save_on_day(3)
-  } else {
-    helpers.open_old_save_on_day(3)
-  }
-
+  tab = open_on_day(3, rules: each(Rules.first, Rules.second))
   tab.click("Listen to Clover")
-  before = (tab.screen(), tab.stored(:local, "diary"))
+  before = (tab.screen(), save(tab))
   tab.press("q")
-  expect (tab.screen(), tab.stored(:local, "diary")) == before and not is_playing(:searching)
+  expect (tab.screen(), save(tab)) == before and not is_playing(:searching)
   tab.click("Keyboard shortcuts")
   expect tab.screen().contains("End the day") and not tab.screen().contains("Give the queen")
 }
@@ -173,7 +167,7 @@ fn note(tab: BrowserTab, label: Str) -> Text? { tab.attribute(label, "aria-descr
 test "on day 1 just one hive whimpers, its knock takes 4.2 seconds, and a feed quiets it" {
   set_time_limit(120s)
   (seed, hungry) = each<(u32, Text)>((5, "Alder"), (1, "Bramble"), (3, "Clover"))
-  tab = open_after([], season: seed)
+  tab = open_on_day(1, seed: seed)
   for label in ["Start with Alder", "Captions"] { tab.click(label) }
   for (key, name) in [("1", "Alder"), ("2", "Bramble"), ("3", "Clover")] {
     tab.press(key)

@@ -1,12 +1,14 @@
 // The question that comes before living emergency cells are cut out.
-import json
-import test_tabs { BrowserTab, css, open_blank_tab, open_tab, wait }
+import test_tabs { BrowserTab, css, open_tab, wait }
 
 import ../audio/speaker { Speaker }
-import ../helpers { FakeSpeaker, open_on_day, question, save }
+import ../helpers {
+  FakeSpeaker, open_on_day, open_save, put_save, question, save, save_after, saved_season,
+}
 import ../rules/fixtures { nights }
 import ../rules/harvest
-import ../rules/season { Diary, Move, Name, Season }
+import ../rules/rulebook { Rules }
+import ../rules/season { Move, Name }
 import ../rules/sound { Sound }
 
 with test_tabs, Speaker = FakeSpeaker {}
@@ -14,29 +16,13 @@ with test_tabs, Speaker = FakeSpeaker {}
 const cut = "Cut out the queen cells"
 const about_clover = "Clover's next queen is in these cells. Cut them out anyway?"
 
-fn open_phone_on_day(day: Int) -> BrowserTab {
-  tab = open_blank_tab()
-  tab.add_touch_screen()
-  tab.resize(390, 844)
-  tab.store(:local, "diary", json.encode(Diary(5, moves: nights(day - 1))))
-  tab.visit("/")
-  tab
-}
-
 fn look_inside(tab: BrowserTab, name: Str) {
   for label in ["Listen to {name}", "Look inside"] { tab.click(label) }
 }
 
-// The saved season, after that many more nights with nothing done.
-fn left_alone(tab: BrowserTab, days: Int) -> Season {
-  var diary = json.decode<Diary>(save(tab))
-  diary.moves += nights(days)
-  diary.replay()
-}
-
 test "on a phone, a second tap at the top of Look inside leaves Clover its cells" {
   set_time_limit(120s)
-  tab = open_phone_on_day(3)
+  tab = open_on_day(3, is_phone: true)
   tab.tap("Listen to Clover")
   tab.scroll_by(css(".almanac"), 0.0, 2000.0)
   look = tab.bounding_box("Look inside")
@@ -51,18 +37,19 @@ test "on a phone, a second tap at the top of Look inside leaves Clover its cells
   tab.finger_up()
   expect question(tab) == about_clover
 
-  mornings = [3, 7, 8, 9, 10].map(day => left_alone(tab, day - 3).hive(:clover).bees)
+  mornings =
+    [3, 7, 8, 9, 10].map(day => saved_season(tab, nights_later: day - 3).hive(:clover).bees)
   expect mornings[0].succession == :emergency_cells(:living, 1)
   expect mornings.map(bees => Sound.of(bees).voices(:piping)) == [0, 0, 1, 1, 0]
   expect mornings.map(bees => bees.has_queen()) == [false, false, false, false, true]
-  expect harvest.jars(left_alone(tab, 24)) == 7
+  expect harvest.jars(saved_season(tab, nights_later: 24)) == 7
 }
 
 test "after a no she's still inside Clover and is asked again, and a yes cuts its cells" {
   set_time_limit(120s)
 
   // A touch screen takes this to Chromium, where one Escape could close both dialogs.
-  tab = open_phone_on_day(3)
+  tab = open_on_day(3, is_phone: true)
   look_inside(tab, "Clover")
   before = (tab.screen(), save(tab))
   for no in ["Keep them", "escape", "enter"] {
@@ -78,7 +65,7 @@ test "after a no she's still inside Clover and is asked again, and a yes cuts it
 
   for label in [cut, "Do it anyway"] { tab.click(label) }
   expect tab.is_visible("Inside Clover") and tab.count(css(".emergency-cell")) == 0
-  expect harvest.jars(left_alone(tab, 24)) == 3
+  expect harvest.jars(saved_season(tab, nights_later: 24)) == 3
 }
 
 test "it asks while the cells toot, even with the spare queen at the door" {
@@ -92,26 +79,26 @@ test "it asks while the cells toot, even with the spare queen at the door" {
   for label in ["Look inside", cut] { tab.click(label) }
   expect question(tab) == about_clover
   tab.click("Do it anyway")
-  expect left_alone(tab, 1).hive(:clover).bees.succession
+  expect saved_season(tab, nights_later: 1).hive(:clover).bees.succession
     == if has_spare { :queen_only } else { :no_queen_or_cells }
 }
 
 test "swarm cells under any rules, and dead cells, are cut at once" {
   set_time_limit(120s)
-  (tab, name) = match each("first", "second", "third", "dead") {
-    "first" => (helpers.open_old_save_on_day(9), Name.bramble)
-    "second" => (helpers.open_lossless_save_on_day(9), Name.bramble)
-    "third" => (open_on_day(9), Name.bramble)
-    else => (open_on_day(14), Name.alder)
-  }
-
+  (day, name, rules) = each<(Int, Name, Rules)>(
+    (9, :bramble, :first),
+    (9, :bramble, :second),
+    (9, :bramble, :third),
+    (14, :alder, :third),
+  )
+  tab = open_on_day(day, rules: rules)
   look_inside(tab, name.label)
   tab.click(cut)
-  expect question(tab) is none and not left_alone(tab, 0).hive(name).bees.has_cells()
+  expect question(tab) is none and not saved_season(tab).hive(name).bees.has_cells()
 }
 
 test "a save that holds a cut of living cells opens with no question, and they're gone" {
-  tab = helpers.open_save(
+  tab = open_save(
     `{"seed":5,"rules":"third","moves":["end_day","end_day",{"tend":["clover","open"]},{"tend":["clover","cut_cells"]}]}`
   )
   expect question(tab) is none
@@ -142,8 +129,8 @@ test "a tab that still shows swarm cells asks, if the save has living emergency 
   look_inside(tab, "Bramble")
 
   // In season 1, Bramble has living emergency cells on day 4.
-  saved = json.encode(Diary(1, moves: nights(3) + [Move.tend(:bramble, :open)]))
-  tab.store(:local, "diary", saved, is_heard: false)
+  saved = save_after(nights(3) + [Move.tend(:bramble, :open)], seed: 1)
+  put_save(tab, saved, is_heard: false)
   tab.click(cut)
   expect question(tab) == "Bramble's next queen is in these cells. Cut them out anyway?"
   expect save(tab) == saved

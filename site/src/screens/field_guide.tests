@@ -1,10 +1,7 @@
-import json
 import test_tabs { css, open_tab }
 
 import ../audio/speaker { Speaker }
-import ../helpers { FakeSpeaker, open_after, playing }
-import ../rules/fixtures { nights }
-import ../rules/season { Diary }
+import ../helpers { FakeSpeaker, open_on_day, playing, saved_season }
 
 with test_tabs, Speaker = FakeSpeaker {}
 
@@ -34,14 +31,14 @@ test "the two knocks last as long as the guide says" {
 }
 
 test "the guide gives the three choices at a moan, and says when a season has no use for them" {
-  is_old = each(true, false)
-  tab = if is_old { helpers.open_lossless_save_on_day(1) } else { open_tab("/") }
+  has_no_losses = each(true, false)
+  tab = if has_no_losses { open_on_day(1, rules: :second) } else { open_tab("/") }
   tab.click("Field guide")
   expect tab.texts(css(".choices b"))
     == ["Look inside", "Wait for toots.", "Gamble your one spare queen."]
   expect tab.has_text(css(".choices"), "Just one of a season's two losses has dead cells")
   expect tab.has_text(css(".choices"), "Cutting out living cells can doom the colony.")
-  expect tab.has_text(css(".choices"), "it has no losses and no spare queen") == is_old
+  expect tab.has_text(css(".choices"), "it has no losses and no spare queen") == has_no_losses
 }
 
 test "no advice takes a growl, ticking or toots for a swarm without ruling out a moan" {
@@ -58,7 +55,7 @@ test "no advice takes a growl, ticking or toots for a swarm without ruling out a
 }
 
 test "at toots, a moan and faint whimpers, the guide has her feed Bramble and leave its cells" {
-  tab = open_after(nights(19), season: 6)
+  tab = open_on_day(20, seed: 6)
   for label in ["Listen to Bramble", "Captions", "Knock once"] { tab.click(label) }
   test_tabs.wait(6s)
   expect tab.is_visible("clear toots, faint whimpers, clear ticking, faint moan")
@@ -76,7 +73,7 @@ test "at toots, a moan and faint whimpers, the guide has her feed Bramble and le
 
   for label in ["Apiary", "Feed"] { tab.click(label) }
   helpers.end_day(tab)
-  bramble = json.decode<Diary>(helpers.save(tab)).replay().hive(:bramble)
+  bramble = saved_season(tab).hive(:bramble)
   expect bramble.recordings[19].morning.workers.size == 36
     and bramble.recordings[19].morning.stores == 0
   expect bramble.bees.workers.size == 36 and bramble.bees.has_queen()

@@ -2,16 +2,15 @@ import test_tabs { BrowserTab, css, role }
 
 import ../audio/speaker { Speaker }
 import ../helpers {
-  FakeSpeaker, end_day, open_after, open_lossless_save_on_day, open_old_save_on_day, open_on_day,
-  playing,
+  FakeSpeaker, end_day, open_after, open_on_day, open_save, playing, put_save, saved_diary,
 }
-import ../rules/fixtures { harvest_day, moves_until, nights }
+import ../rules/fixtures { harvest_day, moves_until, nights, usual_seed }
 import ../rules/season { Deed, Move }
 
 with test_tabs, Speaker = FakeSpeaker {}
 
 test "the last day leads to a harvest that adds up" {
-  tab = open_lossless_save_on_day(24)
+  tab = open_on_day(24, rules: :second)
   tab.click("Listen to Clover")
   end_day(tab)
 
@@ -63,13 +62,11 @@ test "another season has other bees" {
   tab.click("Keep another season")
   tab.click("Start again")
   expect tab.is_visible("Day 1 of 24")
-  expect tab.stored(:local, "diary") is some(diary)
-    and diary.contains(`"seed":`)
-    and not diary.contains(`"seed":5,`)
+  expect saved_diary(tab).seed != usual_seed
 }
 
 test "the verdict tells starving from swarming" {
-  tab = open_lossless_save_on_day(1)
+  tab = open_on_day(1, rules: :second)
   for _ in 0..2 {
     for label in ["Listen to Bramble", "Add space", "Listen to Clover", "Add space"] {
       tab.click(label)
@@ -84,7 +81,7 @@ test "the verdict tells starving from swarming" {
 }
 
 // This is text that Chromium saved, with every kind of deed in it.
-const saved_diary = [
+const earliest_save = [
   `{"seed":5,"moves":[{"tend":["alder","listen"]},{"tend":["alder","knock"]},`,
   `{"tend":["alder","feed"]},"end_day",{"tend":["alder","listen"]},"end_day",`,
   `{"tend":["alder","listen"]},"end_day",{"tend":["alder","listen"]},"end_day",`,
@@ -99,7 +96,7 @@ const saved_diary = [
 // numbers has rewritten the seasons that players have saved.
 test "a season that was saved before still turns out as it did" {
   tab = open_on_day(1)
-  tab.store(:local, "diary", saved_diary)
+  put_save(tab, earliest_save)
   tab.reload()
   expect tab.is_visible("Day 10 of 24")
   for label in ["Season", "Skip to the harvest", "Leave them to it"] { tab.click(label) }
@@ -120,14 +117,14 @@ fn alder_after_a_look(tab: BrowserTab, jars_alone: Int) -> (Text, Text) {
   (tab.texts(css(".vitals dd"))[0], at_harvest)
 }
 
-test "a look at a hot hive is free in an old season, but not when it's tried again" {
+test "a look at a hot hive is free under the first rules, but not when it's tried again" {
   set_time_limit(120s)
-  tab = open_old_save_on_day(13)
+  tab = open_on_day(13, rules: :first)
   expect alder_after_a_look(tab, 11) == ("100", "80")
   for label in ["Apiary", "Season", "Try this season again", "Start again"] { tab.click(label) }
   for _ in 0..12 { end_day(tab) }
   expect alder_after_a_look(tab, 12) == ("98", "0")
-  expect alder_after_a_look(open_lossless_save_on_day(13), 11) == ("98", "79")
+  expect alder_after_a_look(open_on_day(13, rules: :second), 11) == ("98", "79")
 }
 
 test "a dead colony is named, and gives no jars" {
@@ -146,7 +143,7 @@ test "a queenless colony is named, and gives no jars though it has honey to spar
 }
 
 test "the honey that a dead colony leaves counts in neither figure" {
-  tab = open_after(nights(24), season: 20)
+  tab = open_on_day(25, seed: 20)
   jars = tab.texts(css("tbody tr")).map(row => row.words().list()[1].to_int() else panic("no jars"))
   expect jars[2] == 0 and tab.texts(css(".ending")).has("Clover is dead, and gives no jars.")
   expect tab.count(css(".jar")) == jars.sum()
@@ -163,7 +160,7 @@ test "a save from before the losses has none, until the season is tried again" {
   set_time_limit(120s)
 
   // This is text that the page wrote under the second rules.
-  tab = helpers.open_save(`{"seed":5,"rules":"second","moves":[{"tend":["clover","listen"]}]}`)
+  tab = open_save(`{"seed":5,"rules":"second","moves":[{"tend":["clover","listen"]}]}`)
   for label in ["Season", "Skip to the harvest", "Leave them to it"] { tab.click(label) }
   expect tab.is_visible("11 jars of honey") and tab.count(css(".ending")) == 0
   for label in ["Recordings", "Clover, day 15"] { tab.click(label) }
@@ -206,7 +203,7 @@ test "the verdict tells keeping by ear from a look, a lost queen and a swarm" {
       "Nobody starved, but a swarm got away. Replay the days before it, and listen for the growl.",
     ),
   )
-  tab = open_after(moves_until(harvest_day, deeds), season: 55)
+  tab = open_after(moves_until(harvest_day, deeds), seed: 55)
   expect tab.is_visible("{jars} jars of honey") and tab.texts(css(".verdict")) == [expected]
   expect tab.is_visible("Left alone, these bees would have given 9.")
 }

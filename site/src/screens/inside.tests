@@ -1,7 +1,7 @@
 import test_tabs { BrowserTab, css, open_tab, role, wait }
 
 import ../audio/speaker { Speaker }
-import ../helpers { FakeSpeaker, end_day, open_after, open_old_save_on_day, open_on_day }
+import ../helpers { FakeSpeaker, end_day, open_after, open_on_day }
 import ../rules/fixtures { nights }
 import ../rules/season { Move }
 
@@ -73,7 +73,7 @@ test "wherever the page tells what a look costs, it goes by the season's own rul
     )
   } else {
     (
-      open_old_save_on_day(13),
+      open_on_day(13, rules: :first),
       "Costs a day's forage",
       "a day's foraging, and half the night's brood unless heat takes that anyway",
     )

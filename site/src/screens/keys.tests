@@ -1,7 +1,7 @@
 import test_tabs { css, open_tab, wait }
 
 import ../audio/speaker { Speaker }
-import ../helpers { FakeSpeaker, end_day, open_on_day }
+import ../helpers { FakeSpeaker, end_day, open_on_day, save }
 
 with test_tabs, Speaker = FakeSpeaker {}
 
@@ -20,11 +20,11 @@ test "a whole day can be played from the keyboard" {
 test "keys do nothing to a hive from another screen, or from inside a menu" {
   tab = open_on_day(1)
   tab.press("1")
-  before = tab.stored(:local, "diary")
+  before = save(tab)
   tab.click(each("Field guide", "Season"))
   for key in ["s", "f", "e"] { tab.press(key) }
   wait(1s)
-  expect tab.stored(:local, "diary") == before
+  expect save(tab) == before
 }
 
 test "holding E down ends only one day" {
@@ -51,9 +51,9 @@ test "any key that's held counts once, even when a new day dawns under it" {
   wait(1s)
   for label in ["Listen to Clover", "Shade"] { other.click(label) }
   end_day(other)
-  before = tab.stored(:local, "diary")
+  before = save(tab)
   tab.key_repeat(held)
   helpers.insist(tab)
   wait(1s)
-  expect tab.stored(:local, "diary") == before
+  expect save(tab) == before
 }

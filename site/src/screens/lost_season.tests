@@ -1,7 +1,7 @@
 import test_tabs { BrowserTab, css, open_tab, role }
 
 import ../audio/speaker { Speaker }
-import ../helpers { FakeSpeaker, end_day, open_old_save_on_day, open_on_day, open_save }
+import ../helpers { FakeSpeaker, end_day, open_on_day, open_save, put_save, save }
 
 with test_tabs, Speaker = FakeSpeaker {}
 
@@ -30,7 +30,7 @@ test "a reload before anything is saved tells her again, and leaves the text alo
   text = each("not a diary", "", "null", `{"seed":5,"moves":["end_day"`, later_save)
   tab = open_save(text)
   tab.reload()
-  expect is_told(tab) and tab.stored(:local, "diary") == text
+  expect is_told(tab) and save(tab) == text
 }
 
 test "a save with later rules gives a new season, and a notice that can be dismissed" {
@@ -59,13 +59,13 @@ test "starting a season from the menu ends the notice, but only after a yes" {
 
 test "there's no notice on a first visit, or for a save that reads" {
   expect not is_told(open_tab("/"))
-  expect not is_told(open_old_save_on_day(13))
+  expect not is_told(open_on_day(13, rules: :first))
   expect not is_told(open_on_day(13))
 }
 
 test "a tab that goes on with its season doesn't call it a new one" {
   tab = open_on_day(5)
-  tab.store(:local, "diary", later_save)
+  put_save(tab, later_save)
   expect tab.is_visible("Day 5 of 24") and not is_told(tab)
   end_day(tab)
   expect tab.is_visible("Day 6 of 24") and not is_told(tab)
@@ -85,7 +85,7 @@ test "a notice that's dismissed stays away when nothing can be saved" {
   tab.click("Dismiss")
   end_day(tab)
   expect tab.is_visible("Day 2 of 24") and not is_told(tab)
-  expect tab.stored(:local, "diary") == "not a diary"
+  expect save(tab) == "not a diary"
 }
 
 test "the notice fits a phone, and covers nothing" {

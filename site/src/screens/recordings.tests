@@ -1,11 +1,14 @@
-import json
 import random
 import test_tabs { BrowserTab, css, wait }
 
 import ../audio/speaker { Clip, Speaker }
-import ../helpers { FakeSpeaker, colony_on_day, end_day, hum_of, open_after, open_on_day, playing }
+import ../helpers {
+  FakeSpeaker, colony_on_day, end_day, hum_of, open_after, open_on_day, playing, put_save,
+  save_after,
+}
 import ../rules/fixtures { nights, usual_seed }
 import ../rules/jobs { Job }
+import ../rules/rulebook { Rules }
 import ../rules/season { Deed, Diary, Move }
 
 with test_tabs, Speaker = FakeSpeaker {}
@@ -205,9 +208,7 @@ test "a knock and a mark belong to their own day and hive" {
 }
 
 // This is what a tab finds when it wakes, or is gone back to, after play went on in another.
-fn find_season(tab: BrowserTab, days_ended: Size) {
-  tab.store(:local, "diary", json.encode(Diary(usual_seed, moves: nights(days_ended))))
-}
+fn find_season(tab: BrowserTab, days_ended: Size) { put_save(tab, save_after(nights(days_ended))) }
 
 test "the recordings are still there after another tab has begun a shorter season" {
   tab = open_on_day(10)
@@ -254,7 +255,7 @@ test "at a hive or a recording, the hum and the knock get just the help that's c
 }
 
 test "a colony that was hungry in the morning doesn't replay a well-fed roar" {
-  tab = if each(true, false) { open_on_day(1) } else { helpers.open_old_save_on_day(1) }
+  tab = open_on_day(1, rules: each(Rules.first, rulebook.newest))
   for label in ["Listen to Alder", "Feed", "Knock once"] { tab.click(label) }
   expect playing() is [_, roar] and roar == :knock(7, 1.0)
   wait(2s)
@@ -295,7 +296,7 @@ test "whatever was done and in whatever order, a recording is what an early rise
   drawn = List.filled_by(2, _ => rng.sample(Deed.all, Deed.all.size))
   for deeds in drawn + drawn.map(order => order.reversed()) {
     moves = before + deeds.map(deed => Move.tend(name, deed)) + [Move.end_day]
-    tab.store(:local, "diary", json.encode(Diary(usual_seed, moves: moves)))
+    put_save(tab, save_after(moves))
     for label in ["Recordings", "{name.label}, day {day}"] { tab.click(label) }
     tab.click(css(".knock button"))
     expect impressions(tab) == at_dawn

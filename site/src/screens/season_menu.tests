@@ -3,9 +3,10 @@ import json
 import test_tabs { BrowserTab, open_tab }
 
 import ../audio/speaker { Speaker }
-import ../helpers { FakeSpeaker, end_day, open_on_day, question, save }
+import ../helpers {
+  FakeSpeaker, end_day, open_on_day, put_save, question, save, save_after, saved_diary,
+}
 import ../rules/fixtures { nights, usual_seed }
-import ../rules/season { Diary }
 
 with test_tabs, Speaker = FakeSpeaker {}
 
@@ -40,13 +41,13 @@ test "so it does in a tab that wasn't told, whether the start came before the qu
   set_time_limit(120s)
   (choice, seed, is_asked_first) = (each(Choice.all), each<u32>(5, 6), each(true, false))
   tab = open_on_day(choice.day)
-  var started = json.decode<Diary>(save(tab))
+  var started = saved_diary(tab)
   started.start_over(seed)
 
   // A second try has then made the very same moves.
   started.moves = nights(choice.day - 1)
   if is_asked_first { ask(tab, choice) }
-  tab.store(:local, "diary", json.encode(started), is_heard: false)
+  put_save(tab, json.encode(started), is_heard: false)
   if not is_asked_first { ask(tab, choice) }
   tab.click(choice.yes)
   expect question(tab) is none and save(tab) == json.encode(started)
@@ -57,10 +58,10 @@ test "a yes still counts if another tab has only played on, whether or not this 
   choice = each(Choice.skip, Choice.try_again)
   tab = open_on_day(20)
   ask(tab, choice)
-  played_on = Diary(usual_seed, moves: nights(20))
-  tab.store(:local, "diary", json.encode(played_on), is_heard: each(true, false))
+  played_on = save_after(nights(20))
+  put_save(tab, played_on, is_heard: each(true, false))
   tab.click(choice.yes)
-  saved = json.decode<Diary>(save(tab))
+  saved = saved_diary(tab)
   expect saved.seed == usual_seed and saved.moves == nights(if choice == :skip { 24 } else { 0 })
   expect tab.is_visible(if choice == :skip { "12 jars of honey" } else { "Day 1 of 24" })
 }

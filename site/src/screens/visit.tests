@@ -2,6 +2,7 @@ import test_tabs { css }
 
 import ../audio/speaker { Clip, Speaker }
 import ../helpers { FakeSpeaker, colony_on_day, end_day, hum_of, open_on_day, playing }
+import ../rules/rulebook { Rules }
 
 with test_tabs, Speaker = FakeSpeaker {}
 
@@ -67,12 +68,7 @@ test "the volume reaches the speaker, and is remembered" {
 }
 
 test "in a season that loses no queens, neither the invitation nor a tip speaks of a moan" {
-  tab = if each(true, false) {
-    helpers.open_old_save_on_day(1)
-  } else {
-    helpers.open_lossless_save_on_day(1)
-  }
-
+  tab = open_on_day(1, rules: each(Rules.first, Rules.second))
   expect tab.texts(css(".invitation dt"))
     == ["Falling whimpers", "A rush of air", "A growl, then ticking"]
   expect tab.texts(css(".invitation dd"))[2] == "They'll swarm. Add space."
