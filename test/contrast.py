@@ -4,31 +4,26 @@
 The page tests can neither turn those on nor read a screen's colors.
 """
 import json
-import os
-import pathlib
 import re
-import signal
 import sys
 
 sys.dont_write_bytecode = True
-import chromium
+from harness import HERE, nights, open_after, run_tests, use
 
-HERE = pathlib.Path(__file__).parent
-SCRIPTS = ";".join((HERE / name).read_text() for name in ["tape.js", "camera.js"])
 HIGH_CONTRAST = ["light", "dark"]
 WINDOW = {"x": 0, "y": 0, "width": 1280, "height": 1200}
 
 
-def nights(count):
-    return ["end_day"] * count
+def size_window(tab):
+    size = {"width": WINDOW["width"], "height": WINDOW["height"]}
+    tab.call("Emulation.setDeviceMetricsOverride", deviceScaleFactor=1, mobile=False, **size)
 
 
 def show(tab, moves, *labels):
     """Opens the page tests' season after those moves, and clicks those controls."""
-    diary = json.dumps({"seed": 5, "rules": "third", "moves": moves})
-    tab.load(f"{SCRIPTS}\nlocalStorage.clear(); localStorage.diary = {json.dumps(diary)}")
+    open_after(tab, moves, "camera.js")
     for label in ["Apiary", *labels]:
-        tab.run(f"use({json.dumps(label)})")
+        use(tab, label)
 
 
 def set_theme(tab, theme):
@@ -54,7 +49,7 @@ def colors(tab, theme, selector):
 def test_each_of_brambles_days_has_its_bar_of_jobs(tab):
     show(tab, nights(24), "Recordings")
     for day in ["Bramble, day 1", "Bramble, day 10"]:
-        tab.run(f"use({json.dumps(day)})")
+        use(tab, day)
         assert tab.run("document.querySelectorAll('[aria-label^=Bramble] .bar:has(i)').length") == 24
         bands = ".take[aria-label^=Bramble][aria-pressed=false] i"
         usual = colors(tab, "usual", bands)
@@ -151,17 +146,4 @@ def test_whatever_shows_in_the_usual_theme_shows_in_high_contrast(tab):
     assert not lost, "\n".join([f"{len(lost)} are lost", *lost])
 
 
-def give_up(*_):
-    raise TimeoutError("the page hasn't answered, or a control is missing")
-
-
-signal.signal(signal.SIGALRM, give_up)
-signal.alarm(120)
-with chromium.open_site(os.environ["SITE"]) as opened:
-    size = {"width": WINDOW["width"], "height": WINDOW["height"]}
-    opened.call("Emulation.setDeviceMetricsOverride", deviceScaleFactor=1, mobile=False, **size)
-    for name, test in list(globals().items()):
-        if name.startswith("test_"):
-            print(name, flush=True)
-            signal.alarm(300)
-            test(opened)
+run_tests(globals(), seconds_each=300, prepare=size_window)

@@ -5,18 +5,13 @@ The page tests stop at the Speaker port, since they can't hear. This covers what
 """
 import array
 import base64
-import json
 import math
-import os
-import pathlib
 import random
-import signal
 import sys
 
 sys.dont_write_bytecode = True
-import chromium
+from harness import nights, open_after, run_tests, use
 
-TAPE = pathlib.Path(__file__).with_name("tape.js").read_text()
 RATE = 24_000
 
 # These are root mean squares, where full scale is 1.
@@ -29,15 +24,14 @@ def record(tab, *steps, day=9, rules="first"):
 
     A step is a control's label, a slider's label and value, seconds to wait, or a function of the tab.
     """
-    diary = json.dumps({"seed": 5, "rules": rules, "moves": ["end_day"] * (day - 1)})
-    tab.load(f"{TAPE}\nlocalStorage.clear(); localStorage.diary = {json.dumps(diary)}")
+    open_after(tab, nights(day - 1), "tape.js", rules)
     spans = []
     for step in steps:
         match step:
             case str():
-                tab.run(f"use({json.dumps(step)})")
+                use(tab, step)
             case (label, value):
-                tab.run(f"use({json.dumps(label)}, {value})")
+                use(tab, label, value)
             case int():
                 spans.append(tab.run(f"tape.run({step})"))
             case _:
@@ -178,15 +172,4 @@ def test_the_next_clip_wakes_a_suspended_speaker(tab):
     assert level(asleep) < SILENT and level(awake) > LOUD
 
 
-def give_up(*_):
-    raise TimeoutError("the page hasn't answered, or a control is missing")
-
-
-signal.signal(signal.SIGALRM, give_up)
-signal.alarm(120)
-with chromium.open_site(os.environ["SITE"]) as opened:
-    for name, test in list(globals().items()):
-        if name.startswith("test_"):
-            print(name, flush=True)
-            signal.alarm(120)
-            test(opened)
+run_tests(globals(), seconds_each=120)

@@ -54,13 +54,3 @@ AudioBuffer.prototype.copyToChannel = function (samples, ...rest) {
 // The page ends a roar by the real clock, which on a slow machine could get ahead of the tape.
 const setRealTimeout = window.setTimeout.bind(window)
 window.setTimeout = (run, ms, ...rest) => (ms >= 1000 ? 0 : setRealTimeout(run, ms, ...rest))
-
-// Clicks the control that has this label, or sets it to `value`, and lets the page answer.
-async function use(label, value) {
-  const find = () => [...document.querySelectorAll("button, input")]
-    .find(control => (control.ariaLabel ?? control.textContent) === label)
-  while (!find()) await new Promise(requestAnimationFrame)
-  if (value === undefined) find().click()
-  else Object.assign(find(), { value }).dispatchEvent(new Event("input", { bubbles: true }))
-  for (let frame = 0; frame < 3; frame++) await new Promise(requestAnimationFrame)
-}
