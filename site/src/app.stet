@@ -8,7 +8,7 @@ import widgets/tooltips
 import ./audio/speaker { Speaker, WebSpeaker }
 import ./game
 import ./preferences
-import ./rules/season
+import ./rules/diary
 import ./rules/waste
 import ./screens/apiary { Apiary }
 import ./screens/care
@@ -57,7 +57,7 @@ claim before game.play(move) {
 claim before game.play(move) {
   if move is :tend(name, deed) and deed is :feed | :give_queen | :cut_cells {
     waste.warning(_, name, deed) returned none
-      or (dialog.confirm returned true and season.Diary.is_same_day_as returned true)
+      or (dialog.confirm returned true and diary.Diary.is_same_day_as returned true)
   }
 }
 

@@ -1,7 +1,8 @@
 // The season that's being played. Only its diary is kept, and the rest is worked out from that.
 import storage
 
-import ./rules/season { Deed, Diary, Move, Name }
+import ./rules/diary { Diary }
+import ./rules/season { Deed, Move, Name }
 import ./rules/weather { season_days }
 
 var first_seed = random_seed()

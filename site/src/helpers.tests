@@ -7,7 +7,8 @@ import ./audio/speaker { Clip, Speaker }
 import ./rules/colony { Colony }
 import ./rules/fixtures { nights, season_on, usual_seed }
 import ./rules/rulebook { Rules }
-import ./rules/season { Diary, Move, Name, Season }
+import ./rules/diary { Diary }
+import ./rules/season { Move, Name, Season }
 import ./rules/sound { Sound }
 
 // The save that those moves leave. Under older rules, it's as the page of that time wrote it.

@@ -1,6 +1,6 @@
 // A yes counts only for the season that was asked about. This proves that a diary tells whether
 // it's still of that season, whatever has been done to it since. The page never calls it.
-part of season
+part of diary
 
 pub type Change = made(Move) | started(seed: u32)
 

@@ -4,7 +4,8 @@ import widgets/dialog
 import widgets/toasts
 
 import ../game
-import ../rules/season { Deed, Diary, Name, Refusal }
+import ../rules/diary { Diary }
+import ../rules/season { Deed, Name, Refusal }
 import ../rules/waste { Warning }
 import ./vocabulary { price_of_a_look }
 

@@ -9,7 +9,8 @@ import ../helpers {
 import ../rules/fixtures { nights, usual_seed }
 import ../rules/jobs { Job }
 import ../rules/rulebook { Rules }
-import ../rules/season { Deed, Diary, Move }
+import ../rules/diary { Diary }
+import ../rules/season { Deed, Move }
 
 with test_tabs, Speaker = FakeSpeaker {}
 
