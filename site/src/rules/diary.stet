@@ -4,7 +4,7 @@ import json { Json }
 import ./rulebook { Rules }
 import ./season { Move, Season }
 
-part restarting
+part proofs/restarting
 
 // All that has to be saved, since the same moves always lead to the same season. Other modules
 // can neither choose a diary's rules nor change them.

@@ -1,4 +1,5 @@
 // How a colony's workers share out the day's jobs.
+part proofs/one_job_each
 
 pub type Job =
   | guarding
@@ -53,11 +54,4 @@ fn job_at(rank: Size, needs: [Need]) -> Job? {
 
 pub fn head_count(workers: [Worker], job: Job) -> Size {
   workers.count(worker => worker.job == job)
-}
-
-// Counting job by job finds every worker exactly once.
-pub proof fn everyone_has_one_job(workers: [Worker]) {
-  claim Job.all.sum(job => head_count(workers, job)) == workers.size
-
-  if workers.size > 0 { everyone_has_one_job(workers[..workers.size - 1]) }
 }

@@ -4,7 +4,7 @@ import ./jobs { Worker }
 import ./rulebook { Rules }
 import ./weather { Weather }
 
-part secrecy
+part proofs/secrecy
 
 // A starving colony that falls below this many workers can't carry on.
 const fewest_workers = 30

@@ -10,8 +10,8 @@ import ./rulebook { Rules }
 import ./sound { Roar }
 import ./weather { Weather, season_days }
 
-part listening
-part looking
+part proofs/listening
+part proofs/looking
 
 pub const jars_of_syrup = 3
 pub const spare_boxes = 4

@@ -3,8 +3,8 @@
 // alike as they began, so it holds day after day. The page never calls it.
 part of night
 
-import ./colony { Care }
-import ./sound { Layer, Roar, Sound }
+import ../colony { Care }
+import ../sound { Layer, Roar, Sound }
 
 pub fn cells_keep_their_secret(
   morning: Colony,
