@@ -38,9 +38,8 @@ pub type Refusal =
   | no_cells
   | no_spare_queen
 
-// What the keeper did at one hive on one day. `roar` is what she heard there, which may have come
-// after a feed, so it isn't the one for a recording.
-pub data Visit { deeds: List<Deed> = [], roar: Roar? = none }
+// What the keeper did at one hive on one day.
+pub data Visit { deeds: List<Deed> = [], roar_when_knocked: Roar? = none }
 
 pub type Day = Int where 0 <= it <= season_days
 
@@ -130,7 +129,7 @@ pub fn Season.play(edit self, move: Move) {
 
   // A knock is answered by that hive's own guards.
   claim if move is :tend(name, :knock) and old @refusal(name, :knock) is none {
-    @visit(@day, name).roar == Roar.of(@hive(name).bees)
+    @visit(@day, name).roar_when_knocked == Roar.of(@hive(name).bees)
   }
 
   // A hive is opened by a look inside it, and by nothing else.
@@ -206,7 +205,7 @@ fn Season.tend(edit self, name: Name, deed: Deed) {
   at = Int(name)
   match deed {
     :listen => {}
-    :knock => visit.roar = Roar.of(@hives[at].bees)
+    :knock => visit.roar_when_knocked = Roar.of(@hives[at].bees)
     :feed => {
       @syrup_left -= 1
       @hives[at].receive(:feed)

@@ -6,8 +6,8 @@ import ../pictures/orchard { Orchard }
 import ../rules/season { Name }
 import ../rules/weather { Bloom, Sky, days_per_bloom, season_days }
 import ./harvest_home { Honey, Ledger }
+import ./hive_panel { HivePanel, Invitation }
 import ./news
-import ./visit { Invitation, Visit }
 
 pub view Apiary(on.replay) {
   live is_over = game.now.is_over()
@@ -26,7 +26,7 @@ pub view Apiary(on.replay) {
       if @is_over {
         <Honey on.replay={on.replay()}/>
       } else if game.keeper_at is some(name) {
-        <Visit name={name} key={name}/>
+        <HivePanel name={name} key={name}/>
       } else {
         <Invitation/>
       }

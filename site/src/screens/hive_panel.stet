@@ -11,10 +11,10 @@ import ./knock { Answer }
 import ./turntable { AidChooser, Turntable }
 import ./vocabulary { price_of_a_look }
 
-pub view Visit(name: Name) {
+pub view HivePanel(name: Name) {
   live bees = game.now.hive(name).bees
 
-  <section class="panel visit {name.name}" aria-label="At the hive">
+  <section class="panel hive-panel {name.name}" aria-label="At the hive">
     <header><h2>{name.label}</h2><AidChooser/></header>
     <div class="ear"><Turntable heard={Sound.of(@bees)} aid={preferences.aid}/></div>
     <div class="knock">
@@ -22,7 +22,7 @@ pub view Visit(name: Name) {
         <Icon name={icons.hand_fist}/>"Knock once"
       </button>
       <div>
-        if game.now.visit(game.now.day, name).roar is some(roar) {
+        if game.now.visit(game.now.day, name).roar_when_knocked is some(roar) {
           <Answer
             roar={roar}
             aid={preferences.aid}

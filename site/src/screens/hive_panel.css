@@ -10,5 +10,5 @@ dt { color: var(--tint); font: italic 1.1rem var(--font-heading); text-align: st
 dd { margin: 0; text-align: end }
 
 @media (max-width: 60rem) {
-  .visit .ear { --disc-size: 14rem }
+  .hive-panel .ear { --disc-size: 14rem }
 }
