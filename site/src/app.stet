@@ -61,8 +61,8 @@ claim before game.play(move) {
   }
 }
 
-// A question, or a no, hands over no deed of any kind.
-claim before care.hand_over(name, deed) {
+// A question, or a no, carries out no deed of any kind.
+claim before care.carry_out(name, deed) {
   waste.warning(_, name, deed) returned none or dialog.confirm returned true
 }
 

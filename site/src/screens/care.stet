@@ -1,12 +1,11 @@
 // The buttons with which the keeper acts on what she's heard.
 import icons { Icon }
-import widgets/dialog
 import widgets/toasts
 
 import ../game
-import ../rules/diary { Diary }
 import ../rules/season { Deed, Name, Refusal }
 import ../rules/waste { Warning }
+import ./asking { Subject }
 import ./vocabulary { price_of_a_look }
 
 table excuse(refusal: Refusal) -> Str {
@@ -30,30 +29,30 @@ table wording(warning: Warning, hive: Str) -> (Text, Text) {
   :holds_next_queen | _ => ("{hive}'s next queen is in these cells. Cut them out anyway?", "Keep them")
 }
 
-pub fn give(name: Name, deed: Deed) {
-  // A question, or a no, saves nothing. app.stet says when a deed may be handed over.
-  claim never uses Storage.set except [hand_over]
+// Does a deed at once, or asks first if it may be a waste.
+pub fn request(name: Name, deed: Deed) {
+  // A question, or a no, saves nothing. app.stet says when a deed may be carried out.
+  claim never uses Storage.set except [carry_out]
 
-  diary = game.catch_up()
+  // This catches up with the save, so it comes before anything is read of the hive.
+  today = asking.day_as_saved()
   if not game.allows(name, deed) { return }
   match waste.warning(game.now, name, deed) {
-    some(warning) => ask_first(name, deed, warning, diary)
-    none => hand_over(name, deed)
+    some(warning) => ask_first(name, deed, warning, today)
+    none => carry_out(name, deed)
   }
 }
 
-action ask_first(name: Name, deed: Deed, warning: Warning, when_asked: Diary) {
+action ask_first(name: Name, deed: Deed, warning: Warning, today: Subject) {
   skip if running
 
   (question, no) = wording(warning, name.label)
-  is_sure =
-    await dialog.confirm(question, accept: "Do it anyway", decline: no, is_destructive: true)
-
-  // Another tab may have ended the day meanwhile, or started a season.
-  if is_sure and game.catch_up().is_same_day_as(when_asked) { hand_over(name, deed) }
+  if await asking.is_sure(today, question, "Do it anyway", decline: no, is_destructive: true) {
+    carry_out(name, deed)
+  }
 }
 
-fn hand_over(name: Name, deed: Deed) {
+fn carry_out(name: Name, deed: Deed) {
   if not game.tend(name, deed) { return }
   notice = match deed {
     :feed => "You set a jar of syrup at {name.label}'s door."
@@ -113,7 +112,7 @@ pub view CareButtons(name: Name) {
       tip="For falling whimpers, or a roar that lingers"
       note="{game.now.syrup_left.with_noun("jar", "jars")} of syrup"
       refusal={game.now.refusal(name, :feed)}
-      on.press={give(name, :feed)}
+      on.press={request(name, :feed)}
     />
     <DeedButton
       label="Add space"
@@ -121,7 +120,7 @@ pub view CareButtons(name: Name) {
       tip={@cues.for_space}
       note={game.now.boxes_left.with_noun("spare box", "spare boxes")}
       refusal={game.now.refusal(name, :add_box)}
-      on.press={give(name, :add_box)}
+      on.press={request(name, :add_box)}
     />
     <DeedButton
       label="Shade"
@@ -129,7 +128,7 @@ pub view CareButtons(name: Name) {
       tip="For a rush of air on a sunny day"
       note="Your one parasol"
       refusal={game.now.refusal(name, :shade)}
-      on.press={give(name, :shade)}
+      on.press={request(name, :shade)}
     />
     <DeedButton
       label="Look inside"
@@ -154,7 +153,7 @@ pub view CareButtons(name: Name) {
         tip="For a moan. A colony that has a queen, or living cells, kills her."
         note="Your one spare queen"
         refusal={game.now.refusal(name, :give_queen)}
-        on.press={give(name, :give_queen)}
+        on.press={request(name, :give_queen)}
       />
     }
   </div>

@@ -57,7 +57,7 @@ pub view Inside(name: Name) {
 }
 
 view CutButton(name: Name, is_advised: Bool) {
-  <button class.primary={is_advised} on.click={care.give(name, :cut_cells)}>
+  <button class.primary={is_advised} on.click={care.request(name, :cut_cells)}>
     <Icon name={icons.scissors}/>"Cut out the queen cells"
   </button>
 }

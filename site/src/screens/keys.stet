@@ -7,7 +7,7 @@ import ../game
 import ../rules/season { Deed, Name }
 import ./care
 
-pub type Change = give(Deed) | look_inside | end_day
+pub type Change = request(Deed) | look_inside | end_day
 pub type Shortcut = listen(Name) | knock | change(Change)
 
 const commands: List<Command<Shortcut>> = [
@@ -15,16 +15,16 @@ const commands: List<Command<Shortcut>> = [
   Command { id: :listen(:bramble), label: "Listen to Bramble", keys: "2" },
   Command { id: :listen(:clover), label: "Listen to Clover", keys: "3" },
   Command { id: :knock, label: "Knock once", keys: "k" },
-  Command { id: :change(:give(:feed)), label: "Feed", keys: "f" },
-  Command { id: :change(:give(:add_box)), label: "Add space", keys: "a" },
-  Command { id: :change(:give(:shade)), label: "Shade", keys: "s" },
+  Command { id: :change(:request(:feed)), label: "Feed", keys: "f" },
+  Command { id: :change(:request(:add_box)), label: "Add space", keys: "a" },
+  Command { id: :change(:request(:shade)), label: "Shade", keys: "s" },
   Command { id: :change(:look_inside), label: "Look inside", keys: "l" },
-  Command { id: :change(:give(:give_queen)), label: "Give the queen", keys: "q" },
+  Command { id: :change(:request(:give_queen)), label: "Give the queen", keys: "q" },
   Command { id: :change(:end_day), label: "End the day", keys: "e" },
 ]
 
 live offered = commands.filter(
-  command => command.id != :change(:give(:give_queen)) or game.now.rules.has_losses()
+  command => command.id != :change(:request(:give_queen)) or game.now.rules.has_losses()
 )
 
 var listener = shortcuts.Listener()
@@ -42,7 +42,7 @@ pub fn press(key: KeyEvent) {
 
 fn make_change(change: Change) {
   match change {
-    :give(deed) => care.give(game.keeper_at else return, deed)
+    :request(deed) => care.request(game.keeper_at else return, deed)
     :look_inside => game.look_inside(game.keeper_at else return)
     :end_day => game.end_day()
   }

@@ -1,24 +1,17 @@
 // The ways to cut a season short. None can be undone, so each asks first.
 import icons { Icon }
-import widgets/dialog
 import widgets/menus
 
 import ../game
-
-// A yes is about the season that she could see, and another tab may have started one since.
-fn is_sure(question: Text, detail: Text, accept: Text, is_destructive: Bool = false) -> Bool {
-  when_asked = game.shown()
-  is_yes =
-    await dialog.confirm(question, detail: detail, accept: accept, is_destructive: is_destructive)
-  is_yes and game.catch_up().is_same_season_as(when_asked)
-}
+import ./asking
 
 pub action ask_to_start(is_new: Bool) {
   skip if running
 
   question = if is_new { "Start again with new bees?" } else { "Start again with the same bees?" }
   detail = "This season's recordings will be lost."
-  if await is_sure(question, detail, "Start again", is_destructive: true) {
+  season = asking.season_as_shown()
+  if await asking.is_sure(season, question, "Start again", detail: detail, is_destructive: true) {
     game.start(if is_new { game.random_seed() } else { game.seed })
   }
 }
@@ -27,7 +20,10 @@ pub action ask_to_skip() {
   skip if running
 
   detail = "The bees will fend for themselves for the rest of the season."
-  if await is_sure("Skip to the harvest?", detail, "Leave them to it") { game.skip_to_harvest() }
+  season = asking.season_as_shown()
+  if await asking.is_sure(season, "Skip to the harvest?", "Leave them to it", detail: detail) {
+    game.skip_to_harvest()
+  }
 }
 
 pub view SeasonMenu() {
