@@ -1,5 +1,6 @@
 // A save is only a seed and some moves, so changing a rule in place would rewrite saved seasons.
-// Add a case here instead, and say in README.md what differs. The cases' names are saved.
+// Add a case here instead, give it its words in screens/guidance.stet, and say in README.md what
+// differs. The cases' names are saved.
 import json { Json }
 
 pub type Rules = first | second | third

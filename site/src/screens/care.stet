@@ -6,7 +6,7 @@ import ../game
 import ../rules/season { Deed, Name, Refusal }
 import ../rules/waste { Warning }
 import ./asking { Subject }
-import ./vocabulary { price_of_a_look }
+import ./guidance
 
 table excuse(refusal: Refusal) -> Str {
   :season_over    => "The season is over"
@@ -83,27 +83,9 @@ view DeedButton(label: Str, icon: icons.Drawing, tip: Str, note: Str, refusal: R
   </button>
 }
 
-// A tip is the same at every hive, so that it tells nothing of what's inside.
-data Cues { for_space: Text, for_a_look: Text }
-
-fn cues_for(has_losses: Bool) -> Cues {
-  if has_losses {
-    Cues {
-      for_space: "For a loud growl, or ticking with no moan",
-      for_a_look: "For toots with no moan, or when you have to know. Emergency cells lose a day.",
-    }
-  } else {
-    Cues {
-      for_space: "For a loud growl, or ticking",
-      for_a_look: "For toots, or when you have to know.",
-    }
-  }
-}
-
 pub view CareButtons(name: Name) {
   live bees = game.now.hive(name).bees
-  live price = price_of_a_look(game.now.rules)
-  live cues = cues_for(game.now.rules.has_losses())
+  live advice = guidance.under(game.now.rules)
 
   <div class="deeds">
     <DeedButton
@@ -117,7 +99,7 @@ pub view CareButtons(name: Name) {
     <DeedButton
       label="Add space"
       icon={icons.package_plus}
-      tip={@cues.for_space}
+      tip={@advice.space_tip}
       note={game.now.boxes_left.with_noun("spare box", "spare boxes")}
       refusal={game.now.refusal(name, :add_box)}
       on.press={request(name, :add_box)}
@@ -133,14 +115,14 @@ pub view CareButtons(name: Name) {
     <DeedButton
       label="Look inside"
       icon={icons.eye}
-      tip="{@cues.for_a_look} It chills the hive, and costs {@price.in_full}."
+      tip="{@advice.look_tip} It chills the hive, and costs {@advice.price_in_full}."
       note={
         if not @bees.is_alive() {
           "{excuse(:no_bees)}"
         } else if @bees.was_opened {
           "Already chilled today"
         } else {
-          "Costs {@price.in_brief}"
+          "Costs {@advice.price_in_brief}"
         }
       }
       refusal={none}

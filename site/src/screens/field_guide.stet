@@ -5,6 +5,7 @@ import ../game
 import ../pictures/disc { Disc }
 import ../rules/examples { Example }
 import ../rules/sound { Layer, Roar, Sound }
+import ./guidance
 import ./knock { ReplayedKnock }
 import ./turntable { Turntable }
 import ./vocabulary { words }
@@ -130,9 +131,7 @@ view Choices() {
         "her that night. Any other kills her."
       </li>
     </ul>
-    if not game.now.rules.has_losses() {
-      <p>"Your season began under older rules, so it has no losses and no spare queen."</p>
-    }
+    if guidance.under(game.now.rules).caveat is some(caveat) { <p>{caveat}</p> }
   </section>
 }
 

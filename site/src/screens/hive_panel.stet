@@ -6,10 +6,10 @@ import ../preferences
 import ../rules/season { Name }
 import ../rules/sound { Sound }
 import ./care { CareButtons }
+import ./guidance
 import ./inside { Inside }
 import ./knock { Answer }
 import ./turntable { AidChooser, Turntable }
-import ./vocabulary { price_of_a_look }
 
 pub view HivePanel(name: Name) {
   live bees = game.now.hive(name).bees
@@ -41,28 +41,19 @@ pub view HivePanel(name: Name) {
 
 // What the panel shows while the keeper is at none of the hives.
 pub view Invitation() {
+  live advice = guidance.under(game.now.rules)
+
   <section class="panel invitation">
     <Icon name={icons.ear}/>
     <h2>"Press your ear to a hive"</h2>
     <p>
-      "Opening a hive chills it and costs {price_of_a_look(game.now.rules).in_full}, so you keep "
+      "Opening a hive chills it and costs {@advice.price_in_full}, so you keep "
       "yours by ear. Every sound in the hum is made by bees at work. Bring all three colonies "
       "through to the honey harvest."
     </p>
     <dl>
-      <div class="begging"><dt>"Falling whimpers"</dt><dd>"They're hungry. Feed them."</dd></div>
-      <div class="fanning"><dt>"A rush of air"</dt><dd>"They're hot. Shade them."</dd></div>
-      if game.now.rules.has_losses() {
-        <div class="idling">
-          <dt>"Growl, ticking, no moan"</dt><dd>"They'll swarm. Add space."</dd>
-        </div>
-        <div class="searching">
-          <dt>"A wavering moan"</dt><dd>"No queen. See the field guide."</dd>
-        </div>
-      } else {
-        <div class="idling">
-          <dt>"A growl, then ticking"</dt><dd>"They'll swarm. Add space."</dd>
-        </div>
+      for sign in @advice.signs {
+        <div class="{sign.layer.name}"><dt>{sign.sound}</dt><dd>{sign.meaning}</dd></div>
       }
     </dl>
     <button class="primary" on.click={game.listen(:alder)}>"Start with Alder"</button>

@@ -8,14 +8,14 @@ import ../rules/colony { Colony, Succession }
 import ../rules/rulebook { Rules }
 import ../rules/season { Name }
 import ./care
+import ./guidance
 import ./truth { RollCall, Tally, Vitals }
-import ./vocabulary { price_of_a_look }
 
 // Lifting the roof lets the heat out, so this tells how things stood before that.
 fn findings(morning: Colony, now: Colony, rules: Rules) -> Text {
   if not morning.is_alive() { return "There's nothing here but empty comb." }
   price: Text = match now.succession {
-    :queen_only | :swarm_cells(_) => price_of_a_look(rules).in_full
+    :queen_only | :swarm_cells(_) => guidance.under(rules).price_in_full
     :emergency_cells(_, _) => "a day's foraging and holds its cells back a day"
     :no_queen_or_cells => "a day's foraging"
   }

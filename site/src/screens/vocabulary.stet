@@ -1,5 +1,4 @@
-// The page's words for each layer of the hum, and for what a look costs.
-import ../rules/rulebook { Rules }
+// The page's words for each layer of the hum.
 import ../rules/sound { Layer, Sound }
 
 // `loud_at` is the number of voices from which a caption calls the layer loud.
@@ -28,13 +27,6 @@ pub fn caption(heard: Sound) -> Text {
 fn strength(layer: Layer, voices: Int) -> Str {
   loud_at = words(layer).loud_at
   if voices >= loud_at { "loud" } else if 2 * voices >= loud_at { "clear" } else { "faint" }
-}
-
-pub data Price { in_brief: Text, in_full: Text }
-
-pub table price_of_a_look(rules: Rules) -> Price {
-  :first => Price { in_brief: "a day's forage", in_full: "a day's foraging, and half the night's brood unless heat takes that anyway" }
-  else   => Price { in_brief: "a day's forage and half the brood", in_full: "a day's foraging and half the night's brood" }
 }
 
 // Joins phrases as in "a, b and c". It's none if there are none.
