@@ -37,11 +37,11 @@ var gain = 1.0
 
 // A shaper's curve covers its input from -1 to 1, and holds anything louder at its ends. So the sum
 // is scaled down to fit, and the curve is stretched to match.
-fn limit(context: AudioContext, sum: GainNode) -> WaveShaperNode {
+fn sum_limiter(context: AudioContext, sum: GainNode) -> WaveShaperNode {
   (loudest, steps) = (4.0, 1024)
   curve = List.filled_by(
     2 * steps + 1,
-    at => synth.under_full_scale(loudest * F64(at - steps) / F64(steps)),
+    at => synth.limit_sum(loudest * F64(at - steps) / F64(steps)),
   )
   shaper = WaveShaperNode(context, curve: curve)
   sum.connect(GainNode(context, gain: 1.0 / loudest)).connect(shaper)
@@ -53,7 +53,7 @@ fn connect() -> Output? {
   if @output is none and window.supports("AudioContext") {
     context = AudioContext(sample_rate: synth.sample_rate)
     volume = GainNode(context, gain: @gain)
-    limit(context, volume).connect(context.destination)
+    sum_limiter(context, volume).connect(context.destination)
     @output = Output { context, volume }
   }
 

@@ -94,14 +94,14 @@ fn add_layer(edit mix: List<F64>, layer: Layer, notes: [Note]) {
   }
 }
 
-// Lifts a quiet hum and rounds off the peaks, so that the loudest colony can't clip.
-fn limited(mix: [F64]) -> List<F32> {
+// Lifts a quiet clip and rounds off its peaks, so that by itself it's under full scale.
+fn limit_clip(mix: [F64]) -> List<F32> {
   mix.map(sample => F32(sample / (0.4 + sample * sample).sqrt()))
 }
 
 // Clips that play together can add up to more than full scale. This leaves their sum as it is up to
 // the knee, which no hum reaches at the usual volume, and rounds off the rest.
-pub fn under_full_scale(sum: F64) -> F64 {
+pub fn limit_sum(sum: F64) -> F64 {
   require sum.abs() <= 100.0
   claim result.abs() < 1.0
   claim if sum.abs() <= 0.75 { result == sum }
@@ -120,7 +120,7 @@ pub fn hum(notes: [Note]) -> List<F32> {
     add_layer(edit mix, layer, notes.filter(note => note.layer == layer))
   }
 
-  limited(mix)
+  limit_clip(mix)
 }
 
 // A knuckle on the box, and then each guard's buzz, which sinks in pitch as she calms down.
@@ -138,5 +138,5 @@ pub fn knock(guards: Int, seconds: F64) -> List<F32> {
     add_tone(edit mix, wave, tone, progress => 0.12 * score.roar_loudness(progress))
   }
 
-  limited(mix)
+  limit_clip(mix)
 }
