@@ -146,7 +146,8 @@ test "there's one spare queen, for a living hive, and none in an older season" {
   expect Season(5, each(Rules.first, Rules.second)).refusal(:alder, :give_queen) == :no_spare_queen
 }
 
-// One hive's queen, followed in the ticket's own words. The cells' age is 0 if there are none.
+// One hive's queen, as README.md's "Losing a queen" tells it. This shares nothing with the code
+// that it checks. The cells' age is 0 if there are none.
 data Model { has_queen: Bool = true, age: Int = 0, are_alive: Bool = false }
 
 fn Model.pass_day(edit self, deeds: [Deed]) {

@@ -113,9 +113,17 @@ test "the sound is enough to keep bees well, and they need keeping" {
   expect kept.hives.sum(one => one.bees.stores) > neglected.hives.sum(one => one.bees.stores)
 }
 
-// Searching comes first, so a small queenless colony may have nobody left for a job.
+// The order in which a colony fills its jobs, written out apart from the code's.
+const most_urgent_first: List<Job> = [
+  :searching, :guarding, :rearing, :idling, :begging, :fanning, :warming, :nursing, :dancing,
+  :foraging,
+]
+
+// Searching comes first, so a small queenless colony may have nobody left for a job. It had
+// somebody if any worker does that job, or a less urgent one.
 fn can_spare(bees: Colony, job: Job) -> Bool {
-  bees.has_queen() or bees.workers.any(bee => bee.job != :searching and Int(bee.job) >= Int(job))
+  rank = most_urgent_first.find(job) else panic("every job has its place")
+  bees.has_queen() or bees.workers.any(bee => most_urgent_first[rank..].has(bee.job))
 }
 
 test "on any morning, hunger, heat and queen cells can each be heard, and no trouble is faked" (
