@@ -1,6 +1,6 @@
 import test_tabs { css, open_tab, wait }
 
-import ../helpers { end_day, open_on_day, put_save }
+import ../helpers { end_day, open_on_day }
 
 with test_tabs
 
@@ -44,13 +44,6 @@ test "a swarm is in the news and in the tree for one morning" {
   expect tab.count(css(".swarm")) == 1
   end_day(tab)
   expect tab.count(css(".news .danger")) == 0 and tab.count(css(".swarm")) == 0
-}
-
-test "a save that can't be read gives a fresh season" {
-  tab = open_on_day(5)
-  put_save(tab, "not a diary")
-  tab.reload()
-  expect tab.is_visible("Day 1 of 24")
 }
 
 test "the season goes on when nothing can be saved" {

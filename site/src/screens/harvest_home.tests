@@ -1,10 +1,8 @@
-import test_tabs { BrowserTab, css, role }
+import test_tabs { BrowserTab, css }
 
 import ../audio/speaker { Speaker }
-import ../helpers {
-  FakeSpeaker, end_day, open_after, open_on_day, open_save, playing, put_save, saved_diary,
-}
-import ../rules/fixtures { harvest_day, moves_until, nights, usual_seed }
+import ../helpers { FakeSpeaker, end_day, open_after, open_on_day, open_save, playing, put_save }
+import ../rules/fixtures { harvest_day, moves_until, nights }
 import ../rules/season { Deed, Move }
 
 with test_tabs, Speaker = FakeSpeaker {}
@@ -30,39 +28,6 @@ test "a look on the last day costs honey that leaving alone wouldn't" {
   end_day(tab)
   expect tab.is_visible("Left alone, these bees would have given 12.")
   expect tab.count(css(".jar")) < 12 and tab.texts(css("tbody tr"))[2].ends_with(" 1 1")
-}
-
-test "skipping to the harvest leaves the bees alone" {
-  tab = open_on_day(3)
-  tab.click("Season")
-  tab.click("Skip to the harvest")
-  tab.click("Leave them to it")
-  expect tab.is_visible("12 jars of honey")
-  tab.click("Replay it beside the truth")
-  expect tab.is_visible("Alder on day 1")
-}
-
-test "a season starts again only after a yes" {
-  tab = open_on_day(1)
-  first_morning = tab.screen()
-  tab.click("Listen to Alder")
-  end_day(tab)
-  for answer in ["Cancel", "Start again"] {
-    expect tab.is_visible("Day 2 of 24")
-    tab.click("Season")
-    tab.click("Try this season again")
-    tab.click(role(:button, answer))
-  }
-
-  expect tab.screen() == first_morning
-}
-
-test "another season has other bees" {
-  tab = open_on_day(25)
-  tab.click("Keep another season")
-  tab.click("Start again")
-  expect tab.is_visible("Day 1 of 24")
-  expect saved_diary(tab).seed != usual_seed
 }
 
 test "the verdict tells starving from swarming" {

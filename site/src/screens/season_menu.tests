@@ -1,6 +1,5 @@
-// A yes to skipping or starting again, when another tab has been at the season meanwhile.
 import json
-import test_tabs { BrowserTab, open_tab }
+import test_tabs { BrowserTab, open_tab, role }
 
 import ../audio/speaker { Speaker }
 import ../helpers {
@@ -10,6 +9,40 @@ import ../rules/fixtures { nights, usual_seed }
 
 with test_tabs, Speaker = FakeSpeaker {}
 
+test "skipping to the harvest leaves the bees alone" {
+  tab = open_on_day(3)
+  tab.click("Season")
+  tab.click("Skip to the harvest")
+  tab.click("Leave them to it")
+  expect tab.is_visible("12 jars of honey")
+  tab.click("Replay it beside the truth")
+  expect tab.is_visible("Alder on day 1")
+}
+
+test "a season starts again only after a yes" {
+  tab = open_on_day(1)
+  first_morning = tab.screen()
+  tab.click("Listen to Alder")
+  end_day(tab)
+  for answer in ["Cancel", "Start again"] {
+    expect tab.is_visible("Day 2 of 24")
+    tab.click("Season")
+    tab.click("Try this season again")
+    tab.click(role(:button, answer))
+  }
+
+  expect tab.screen() == first_morning
+}
+
+test "another season has other bees" {
+  tab = open_on_day(25)
+  tab.click("Keep another season")
+  tab.click("Start again")
+  expect tab.is_visible("Day 1 of 24")
+  expect saved_diary(tab).seed != usual_seed
+}
+
+// The rest are of a yes when another tab has been at the season meanwhile.
 table Choice   | label: Str              | day: Int | yes: Str {
   skip         | "Skip to the harvest"   | 20       | "Leave them to it"
   try_again    | "Try this season again" | 20       | "Start again"
