@@ -39,10 +39,8 @@ var gain = 1.0
 // is scaled down to fit, and the curve is stretched to match.
 fn sum_limiter(context: AudioContext, sum: GainNode) -> WaveShaperNode {
   (loudest, steps) = (4.0, 1024)
-  curve = List.filled_by(
-    2 * steps + 1,
-    at => synth.limit_sum(loudest * F64(at - steps) / F64(steps)),
-  )
+  curve =
+    List.filled_by(2 * steps + 1, at => synth.limit_sum(loudest * F64(at - steps) / F64(steps)))
   shaper = WaveShaperNode(context, curve: curve)
   sum.connect(GainNode(context, gain: 1.0 / loudest)).connect(shaper)
   shaper

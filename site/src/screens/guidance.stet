@@ -24,9 +24,19 @@ pub table under(rules: Rules) -> Guidance {
   :third  => third
 }
 
-const hunger = Sign { layer: :begging, sound: "Falling whimpers", meaning: "They're hungry. Feed them." }
+const hunger = Sign {
+  layer: :begging,
+  sound: "Falling whimpers",
+  meaning: "They're hungry. Feed them.",
+}
+
 const heat = Sign { layer: :fanning, sound: "A rush of air", meaning: "They're hot. Shade them." }
-const swarming = Sign { layer: :idling, sound: "A growl, then ticking", meaning: "They'll swarm. Add space." }
+
+const swarming = Sign {
+  layer: :idling,
+  sound: "A growl, then ticking",
+  meaning: "They'll swarm. Add space.",
+}
 
 const first = Guidance {
   signs: [hunger, heat, swarming],
