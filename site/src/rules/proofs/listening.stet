@@ -22,8 +22,14 @@ fn play_both(edit heard: Season, edit unheard: Season, move: Move) {
   proved require are_alike(heard, unheard)
   claim are_alike(heard, unheard)
 
+  // The notes that differ decide no refusal but a listen's or a knock's.
+  prove if move is :tend(name, deed) and deed is not :listen | :knock {
+    heard.refusal(name, deed) == unheard.refusal(name, deed)
+  }
+
   heard.play(move)
   if move is not :tend(_, :listen | :knock) { unheard.play(move) }
+  prove identical(heard.hives, unheard.hives)
 }
 
 // The two seasons differ only in their notes of listens and knocks.

@@ -24,7 +24,7 @@ pub fn cells_keep_their_secret(
     one.receive(care)
     other.receive(care)
 
-    // Both colonies need the same jobs done. Saying so saves the prover a long search.
+    // Both colonies need the same jobs done, so their workers stay the same.
     prove identical(one.workers, other.workers)
   }
 
